@@ -1,0 +1,38 @@
+// The two knitters, and the steps that their routines are made of.
+
+pub table Knitter | title: Str | initial: Str {
+  alba            | "Alba"     | "A"
+  basil           | "Basil"    | "B"
+}
+
+pub fn Knitter.other(self) -> Knitter {
+  if self == :alba { :basil } else { :alba }
+}
+
+// Something that each knitter has one of.
+pub data Pair<T> { alba: T, basil: T }
+
+pub fn Pair.of(self, knitter: Knitter) -> edit T {
+  if knitter == :alba { @alba } else { @basil }
+}
+
+pub table Step | title: Str | meaning: Str {
+  look         | "Read"     | "reads the counter and remembers its number"
+  add          | "Add 1"    | "remembers the next number up instead"
+  knit         | "Knit"     | "knits the row that has the remembered number"
+  write        | "Write"    | "sets the counter to the remembered number"
+}
+
+// Two routines of this length interleave in 12,870 ways, which is few enough to try them all.
+pub const max_steps = 8
+
+pub type Routine = List<Step> where it.size <= max_steps
+
+// Reads a routine from its steps' initials, as in "RAKW".
+pub fn routine(initials: Str) -> Routine {
+  initials.bytes.map(initial => {
+    Step.all.first_where(step => step.title[0] == initial) else panic("no step has that initial")
+  })
+}
+
+expect routine("RAWK") == [:look, :add, :write, :knit]
