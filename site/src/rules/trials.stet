@@ -6,6 +6,12 @@ pub type Count = Int where it >= 0
 // Who moves at each turn. It names no steps, so it can't put a knitter's own steps out of order.
 pub type Order = List<Knitter>
 
+pub fn turns_of(knitter: Knitter, order: [Knitter]) -> Size {
+  claim result == order.count_of(knitter)
+
+  order.count(mover => mover == knitter)
+}
+
 // All that a trial depends on, apart from its order.
 pub data Setup { start: Count, routines: Pair<Routine> }
 
@@ -19,6 +25,15 @@ pub data Outcome { stripes: List<Stripe>, count: Count }
 pub data Room { counter: Count, remembered: Pair<Count>, stripes: List<Stripe> }
 
 pub fn Setup.length(self, knitter: Knitter) -> Size { @routines.of(knitter).size }
+
+pub fn Setup.has_finished(self, knitter: Knitter, order: [Knitter]) -> Bool {
+  turns_of(knitter, order) >= @length(knitter)
+}
+
+// Whether each knitter gets exactly one turn for each of their steps.
+pub fn Setup.is_complete(self, order: [Knitter]) -> Bool {
+  turns_of(:alba, order) == @length(:alba) and turns_of(:basil, order) == @length(:basil)
+}
 
 // The step that's taken at each turn. A turn that goes to a knitter who has finished is skipped.
 pub fn Setup.moves(self, order: [Knitter]) -> List<Move> {

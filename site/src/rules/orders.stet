@@ -1,0 +1,37 @@
+// Lists the interleavings of two routines. Every check of "all the orders" rests on this.
+import ./knitters { Knitter }
+import ./trials { Order, Setup }
+
+// Every order in which each knitter has the given number of turns.
+pub fn interleavings(alba_turns: Size, basil_turns: Size) -> List<Order> {
+  claim every order: Order {
+    result.has(order)
+      == (order.count_of(:alba) == alba_turns and order.count_of(:basil) == basil_turns)
+  }
+
+  if alba_turns == 0 and basil_turns == 0 { return [[]] }
+  var orders = List<Order>()
+  if alba_turns > 0 {
+    orders += led_by(:alba, interleavings(alba_turns - 1, basil_turns))
+  }
+
+  if basil_turns > 0 {
+    orders += led_by(:basil, interleavings(alba_turns, basil_turns - 1))
+  }
+
+  orders
+}
+
+fn led_by(first: Knitter, rests: [Order]) -> List<Order> {
+  claim every order: Order {
+    result.has(order) == (order.size > 0 and order[0] == first and rests.has(order[1..]))
+  }
+
+  rests.map(rest => [first] + rest)
+}
+
+pub fn all_orders(setup: Setup) -> List<Order> {
+  claim every order: Order { result.has(order) == setup.is_complete(order) }
+
+  interleavings(setup.length(:alba), setup.length(:basil))
+}
