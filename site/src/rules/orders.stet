@@ -35,3 +35,19 @@ pub fn all_orders(setup: Setup) -> List<Order> {
 
   interleavings(setup.length(:alba), setup.length(:basil))
 }
+
+// The order that changes knitter least often, since that's the easiest example to follow.
+pub fn simplest(orders: [Order]) -> Order? {
+  claim if result is some(order) { orders.has(order) } else { orders.is_empty() }
+
+  orders.min_by(order => handovers(order))
+}
+
+fn handovers(order: [Knitter]) -> Int {
+  var count = 0
+  for turn in 1..order.size {
+    if order[turn] != order[turn - 1] { count += 1 }
+  }
+
+  count
+}

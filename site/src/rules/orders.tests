@@ -8,3 +8,5 @@ test "no order is listed twice" {
   expect orders.size == count
   expect Set.of(orders).size == count
 }
+
+expect simplest([order_of("ABAB"), order_of("BBAA"), order_of("ABBA")]) == order_of("BBAA")

@@ -1,0 +1,45 @@
+// The player's theory of the two routines, and how it's compared with the truth.
+import ./knitters { Knitter, Pair, Routine, Step }
+import ./orders { all_orders, simplest }
+import ./trials { Order, Setup }
+
+// A guess at each step, or none where the player hasn't made one yet.
+pub type Theory = Pair<List<Step?>>
+
+pub fn blank_theory(truth: Setup) -> Theory {
+  Pair {
+    alba: List<Step?>.filled(truth.length(:alba), none),
+    basil: List<Step?>.filled(truth.length(:basil), none),
+  }
+}
+
+// The setup that a theory describes, or none while it still has blanks.
+pub fn supposed_setup(theory: Theory, truth: Setup) -> Setup? {
+  Setup {
+    start: truth.start,
+    routines: Pair { alba: try filled_in(theory.alba), basil: try filled_in(theory.basil) },
+  }
+}
+
+fn filled_in(guesses: [Step?]) -> Routine? {
+  var steps = List<Step>()
+  for guess in guesses { steps.push(try guess) }
+  Routine.of(steps)
+}
+
+// An order whose outcome the guess gets wrong, or none if no trial could tell it from the truth.
+// A theory is judged only by what a player can see, so nobody is marked down for a hidden detail.
+pub fn telling_order(truth: Setup, guess: Setup) -> Order? {
+  claim if guess == truth { result is none }
+  claim if result is some(order) {
+    truth.is_complete(order) and truth.outcome(order) != guess.outcome(order)
+  }
+
+  claim if result is none {
+    every order: Order {
+      if truth.is_complete(order) { truth.outcome(order) == guess.outcome(order) }
+    }
+  }
+
+  simplest(all_orders(truth).filter(order => truth.outcome(order) != guess.outcome(order)))
+}
