@@ -1,6 +1,7 @@
-// Short ways for tests to write setups, orders and outcomes.
+// Short ways for tests to write setups, orders, waiting points and outcomes.
 import ./knitters { Knitter, Pair, routine }
 import ./trials { Order, Outcome, Setup }
+import ./waits { Wait }
 
 pub fn setup_of(start: u8, alba: Str, basil: Str) -> Setup {
   Setup { start, routines: Pair { alba: routine(alba), basil: routine(basil) } }
@@ -9,6 +10,15 @@ pub fn setup_of(start: u8, alba: Str, basil: Str) -> Setup {
 // Reads an order such as "ABBA".
 pub fn order_of(initials: Str) -> Order {
   initials.bytes.map(initial => if initial == 'A' { Knitter.alba } else { Knitter.basil })
+}
+
+// Reads waiting points such as "A3<B1 A4<B3", where Alba's third step comes before Basil's first.
+pub fn waits_of(text: Str) -> List<Wait> {
+  text.bytes.words().list().map(word => Wait {
+    waiter: if word[3] == 'A' { :alba } else { :basil },
+    step: word[4] - '1',
+    until: word[1] - '1',
+  })
 }
 
 // Writes an outcome as its stripes and then its count, as in "A4 B5 = 5".

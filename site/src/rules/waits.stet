@@ -1,0 +1,58 @@
+// Waiting points, and the orders that they leave possible.
+import ./knitters { Knitter, Pair }
+import ./trials { Setup, turns_of }
+
+// `waiter` doesn't take their step `step` until the other knitter has finished their step `until`.
+// Both are counted from 0.
+pub data Wait { waiter: Knitter, step: Size, until: Size }
+
+// Whether both of the steps that it names exist.
+pub fn Wait.fits(self, setup: Setup) -> Bool {
+  @step < setup.length(@waiter) and @until < setup.length(@waiter.other())
+}
+
+// How many steps each knitter has finished.
+pub type Position = Pair<Size>
+
+pub fn position_after(order: [Knitter]) -> Position {
+  Pair { alba: turns_of(:alba, order), basil: turns_of(:basil, order) }
+}
+
+pub fn Wait.is_holding(self, position: Position) -> Bool {
+  position.of(@waiter) == @step and position.of(@waiter.other()) <= @until
+}
+
+pub fn is_waiting(knitter: Knitter, position: Position, waits: [Wait]) -> Bool {
+  waits.any(wait => wait.waiter == knitter and wait.is_holding(position))
+}
+
+pub fn are_both_waiting(position: Position, waits: [Wait]) -> Bool {
+  is_waiting(:alba, position, waits) and is_waiting(:basil, position, waits)
+}
+
+// Whether nobody in this order moves while they should be waiting.
+pub fn obeys(order: [Knitter], waits: [Wait]) -> Bool {
+  claim result == every turn in 0..order.size {
+    every wait in waits {
+      if order[turn] == wait.waiter and order[..turn].count_of(wait.waiter) == wait.step {
+        order[..turn].count_of(wait.waiter.other()) > wait.until
+      }
+    }
+  }
+
+  for turn, knitter in order {
+    if is_waiting(knitter, position_after(order[..turn]), waits) { return false }
+  }
+
+  true
+}
+
+// Whether a knitter may have the next turn.
+pub fn can_move(knitter: Knitter, order: [Knitter], setup: Setup, waits: [Wait]) -> Bool {
+  not setup.has_finished(knitter, order) and not is_waiting(knitter, position_after(order), waits)
+}
+
+// Adds a waiting point, in place of any other at the same step.
+pub fn with_wait(waits: [Wait], added: Wait) -> List<Wait> {
+  waits.filter(wait => wait.waiter != added.waiter or wait.step != added.step) + [added]
+}

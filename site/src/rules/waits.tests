@@ -1,0 +1,11 @@
+import ./shorthand { order_of, waits_of }
+
+test "a knitter waits until the other has finished the named step, and no longer" {
+  waits = waits_of("A2<B2")
+  expect not obeys(order_of("BAB"), waits)
+  expect obeys(order_of("BAAB"), waits)
+}
+
+test "a step has only one waiting point" {
+  expect with_wait(waits_of("A4<B1 B2<A1"), waits_of("A3<B1")[0]) == waits_of("B2<A1 A3<B1")
+}
