@@ -1,0 +1,97 @@
+// The puzzles, by number. The first few are written by hand, and the rest come from their numbers.
+import random
+import ./knitters { Knitter, Pair, routine }
+import ./orders { interleavings }
+import ./puzzles { Puzzle }
+import ./trials { Count, Setup }
+
+pub const last_number = 9999
+
+pub type PuzzleNumber = Int where 1 <= it <= last_number
+
+pub const handmade: List<Puzzle> = [
+  Puzzle {
+    title: "Casting On",
+    story: "One row each, and four steps to do it in. What could possibly go wrong?",
+    setup: setup(3, "RAKW", "RAKW"),
+    pattern: [:alba, :basil],
+  },
+  Puzzle {
+    title: "Counting Chickens",
+    story: "Somebody is claiming a row a little before it exists.",
+    setup: setup(5, "RAKW", "RAWK"),
+    pattern: [:basil, :alba],
+  },
+  Puzzle {
+    title: "On a Roll",
+    story: "Alba has two rows to knit, and hates to stop for the counter.",
+    setup: setup(0, "RAKAWK", "RAKW"),
+    pattern: [:alba, :alba, :basil],
+  },
+  Puzzle {
+    title: "Just to Be Sure",
+    story: "Each of them does one thing twice, to be on the safe side. It isn't the safe side.",
+    setup: setup(8, "RAWKW", "RAWRK"),
+    pattern: [:alba, :basil],
+  },
+  Puzzle {
+    title: "The Sandwich",
+    story: "Basil's row goes between two of Alba's, so this time both will have to be patient.",
+    setup: setup(11, "RAKWRAKW", "RAWK"),
+    pattern: [:alba, :basil, :alba],
+  },
+  Puzzle {
+    title: "Idle Hands",
+    story: "One of them fiddles with the counter, and swears that it changes nothing.",
+    setup: setup(16, "RWAKW", "RAWKAWK"),
+    pattern: [:basil, :basil, :alba],
+  },
+  Puzzle {
+    title: "The Last Word",
+    story: "Alba doubts her own memory, and still likes to have the last word.",
+    setup: setup(20, "RAWRKW", "RAWKRAWK"),
+    pattern: [:basil, :alba, :basil],
+  },
+  Puzzle {
+    title: "The County Show",
+    story: "Four rows, turn and turn about, and the judges will count every one.",
+    setup: setup(28, "RAWKRAKW", "RAKWRAWK"),
+    pattern: [:alba, :basil, :alba, :basil],
+  },
+]
+
+// Routines that knit and count correctly, as long as nobody interrupts.
+const habits: List<Text> = [
+  "RAKW", "RAWK", "RAWKW", "RAWRK", "RWAKW", "RWAWK", "RAKAKW", "RAKAWK", "RAKWRW", "RAWKRW",
+  "RAWRKW", "RAKWAKW", "RAKWAWK", "RAWKAKW", "RAWKAWK", "RAKAWRK", "RAKAWKW", "RWAKAKW",
+  "RAKWRAKW", "RAKWRAWK", "RAWKRAKW", "RAWKRAWK", "RAWRKAKW", "RAWRKAWK",
+]
+
+fn setup(start: Count, alba: Str, basil: Str) -> Setup {
+  Setup { start, routines: Pair { alba: routine(alba), basil: routine(basil) } }
+}
+
+// A number always gives the same puzzle, so that it can be saved, or sent to a friend.
+pub fn puzzle_numbered(number: PuzzleNumber) -> Puzzle {
+  if handmade.get(number - 1) is some(puzzle) { return puzzle }
+
+  var dice = random.new(number)
+  loop {
+    puzzle = random_puzzle(edit dice)
+    if puzzle.is_fair() { return puzzle }
+  }
+}
+
+fn random_puzzle(edit dice: random.Rng) -> Puzzle {
+  alba = habits[dice.below(habits.size)]
+  basil = habits[dice.below(habits.size)]
+  patterns = interleavings(rows_in(alba), rows_in(basil))
+  Puzzle {
+    title: "From the Basket",
+    story: "The knitters have picked up new habits, and nobody is dropping any hints.",
+    setup: setup(dice.below(40), alba, basil),
+    pattern: patterns[dice.below(patterns.size)],
+  }
+}
+
+fn rows_in(habit: Str) -> Size { routine(habit).count(step => step == :knit) }

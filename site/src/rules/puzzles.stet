@@ -1,0 +1,49 @@
+// A puzzle is a pair of secret routines, and the scarf that they're meant to knit.
+import ./knitters { Knitter }
+import ./orders { all_orders }
+import ./repairs { judge }
+import ./trials { Order, Outcome, Setup, Stripe }
+import ./waits { Wait, obeys, with_wait }
+
+// `pattern` says who is meant to knit each row.
+pub data Puzzle { title: Text, story: Text, setup: Setup, pattern: List<Knitter> }
+
+// The rows carry on from the starting count with no gap or repeat, and all of them are counted.
+pub fn Puzzle.wanted(self) -> Outcome {
+  start = @setup.start
+  Outcome {
+    stripes: List.filled_by(@pattern.size, i => Stripe {
+      knitter: @pattern[i],
+      row: start + 1 + i,
+    }),
+    count: start + @pattern.size,
+  }
+}
+
+// Whether a perfect repair is known. The page offers no puzzle without one.
+pub fn Puzzle.is_fair(self) -> Bool { judge(@setup, @wanted(), @proposed_repair()) == :perfect }
+
+// Makes each step wait for as long as all the good orders do. That may still let a bad order
+// through, so `judge` has the last word.
+pub fn Puzzle.proposed_repair(self) -> List<Wait> {
+  wanted = @wanted()
+  good_orders = all_orders(@setup).filter(order => @setup.outcome(order) == wanted)
+  Knitter.all.flat_map(waiter => waits_obeyed_by(good_orders, waiter, @setup))
+}
+
+fn waits_obeyed_by(orders: [Order], waiter: Knitter, setup: Setup) -> List<Wait> {
+  var waits = List<Wait>()
+
+  // An earlier step's waiting point holds back the later steps too, so `until` only ever rises.
+  var until: Size = 0
+  for step in 0..setup.length(waiter) {
+    while until < setup.length(waiter.other()) {
+      wait = Wait { waiter, step, until }
+      if not orders.all(order => obeys(order, [wait])) { break }
+      waits = with_wait(waits, wait)
+      until += 1
+    }
+  }
+
+  waits
+}
