@@ -1,0 +1,29 @@
+.movers { display: grid; grid-template-columns: 1fr 1fr; gap: 0.75rem }
+
+.mover {
+  display: grid;
+  gap: 0;
+  height: auto;
+  padding: 0.55rem 0.5rem;
+  border: 0;
+  background: var(--knitter);
+  box-shadow: 0 3px color-mix(in srgb, var(--knitter), black 35%);
+  color: var(--on-knitter);
+  font-size: 1.05rem;
+  touch-action: manipulation;
+}
+
+.mover small { color: inherit; font-weight: 400 }
+.mover:hover { filter: brightness(1.08) }
+.mover:active { translate: 0 2px; box-shadow: none }
+
+.mover[aria-disabled="true"] {
+  background: color-mix(in srgb, var(--knitter) 12%, var(--sheet));
+  box-shadow: none;
+  color: var(--knitter);
+  filter: none;
+  opacity: 1;
+}
+
+.ending { display: flex; flex-wrap: wrap; align-items: center; justify-content: end; gap: 0.5rem }
+.report { display: flex; flex: 1 1 14rem; align-items: center; min-height: 3em }

@@ -1,0 +1,53 @@
+// The buttons that play a trial, and what it came to.
+import icons { Icon }
+import ../rules/knitters { Knitter }
+import ../rules/mistakes { mistakes }
+import ../rules/trials { turns_of }
+import ../state/game
+import ../state/trial
+import ./scarf { Scarf }
+
+pub view Controls() {
+  <div class="movers">
+    for knitter in Knitter.all { <MoveButton knitter={knitter}/> }
+  </div>
+  if trial.outcome is some(outcome) { <Scarf outcome={outcome}/> }
+  <div class="ending">
+    <Report/>
+    <div class="row">
+      <button class="ghost" disabled={trial.order.is_empty()} on.click={trial.undo()}>
+        <Icon name={icons.undo_2}/>"Undo"
+      </button>
+      <button disabled={trial.order.is_empty()} on.click={trial.restart()}>
+        <Icon name={icons.rotate_ccw}/>"New trial"
+      </button>
+    </div>
+  </div>
+}
+
+// It's marked with aria-disabled, so that it keeps the focus after the knitter's last step.
+view MoveButton(knitter: Knitter) {
+  live steps_left = game.setup.length(knitter) - turns_of(knitter, trial.order)
+
+  <button
+    class="mover by-{knitter.name}"
+    aria-label="Move {knitter.title}"
+    aria-disabled={not trial.can_move(knitter)}
+    on.click={trial.move(knitter)}
+  >
+    <b>"Move {knitter.title}"</b>
+    <small>
+      if @steps_left == 0 { "finished" } else { "{@steps_left.with_noun("step", "steps")} left" }
+    </small>
+  </button>
+}
+
+view Report() {
+  <p class="report" role="status">
+    match trial.outcome {
+      none => <span class="muted">"Choose who moves. You'll see the scarf when both finish."</span>
+      some(outcome) if outcome == game.wanted => <b class="good">"This one matches the pattern."</b>
+      some(outcome) => <b class="bad">{mistakes(outcome, game.wanted).join(" ")}</b>
+    }
+  </p>
+}
