@@ -15,7 +15,8 @@
   --bad: light-dark(#a8430f, #ffab78);
 }
 
-body { background: var(--paper) }
+html, body { background: var(--paper) }
+h1, h2, h3 { font-family: var(--font-heading) }
 
 /* Whatever belongs to one knitter takes their color from --knitter. */
 .by-alba { --knitter: var(--alba) }

@@ -1,6 +1,7 @@
 import site
 import ./state/game
 import ./views/controls { Controls }
+import ./views/parlor { Parlor }
 import ./views/scarf { Scarf, Stitches }
 
 const config = site.Config { base: "./" }
@@ -14,6 +15,7 @@ view Page() {
       <div class="play">
         <Brief/>
         <section class="panel" id="trial" aria-label="Trial">
+          <Parlor/>
           <Controls/>
         </section>
       </div>

@@ -8,6 +8,9 @@ pub var order: Order = []
 pub live is_over = game.setup.is_complete(@order)
 pub live outcome = if @is_over { some(game.setup.outcome(@order)) } else { none }
 
+// The room is hidden from the player until the trial is over.
+pub live visible_room = if @is_over { some(game.setup.room_after(@order)) } else { none }
+
 pub fn can_move(knitter: Knitter) -> Bool { not game.setup.has_finished(knitter, @order) }
 
 pub fn move(knitter: Knitter) {

@@ -5,13 +5,11 @@ import ../rules/mistakes { mistakes }
 import ../rules/trials { turns_of }
 import ../state/game
 import ../state/trial
-import ./scarf { Scarf }
 
 pub view Controls() {
   <div class="movers">
     for knitter in Knitter.all { <MoveButton knitter={knitter}/> }
   </div>
-  if trial.outcome is some(outcome) { <Scarf outcome={outcome}/> }
   <div class="ending">
     <Report/>
     <div class="row">
