@@ -1,7 +1,10 @@
 import site
+import widgets/tooltips
 import ./state/game
 import ./views/controls { Controls }
+import ./views/notebook { Notebook }
 import ./views/parlor { Parlor }
+import ./views/picker { Picker }
 import ./views/scarf { Scarf, Stitches }
 
 const config = site.Config { base: "./" }
@@ -10,6 +13,7 @@ view Page() {
   <div class="page">
     <header class="masthead">
       <h1>"Two Knitters, One Counter"</h1>
+      <Picker/>
     </header>
     <main>
       <div class="play">
@@ -19,7 +23,9 @@ view Page() {
           <Controls/>
         </section>
       </div>
+      <Notebook/>
     </main>
+    <tooltips.Tooltips/>
     <Stitches/>
   </div>
 }
@@ -27,7 +33,7 @@ view Page() {
 view Brief() {
   <header class="brief">
     <hgroup>
-      <h2>{game.puzzle.title}</h2>
+      <h2>"{game.number}. {game.puzzle.title}"</h2>
       <p>"{game.puzzle.story} The counter starts at {game.setup.start}."</p>
     </hgroup>
     <figure class="pattern">

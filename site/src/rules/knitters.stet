@@ -1,9 +1,12 @@
 // The two knitters, and the steps that their routines are made of.
+import json { Json }
 
 pub table Knitter | title: Str | initial: Str {
   alba            | "Alba"     | "A"
   basil           | "Basil"    | "B"
 }
+
+pub Knitter is Json
 
 pub fn Knitter.other(self) -> Knitter {
   if self == :alba { :basil } else { :alba }

@@ -71,6 +71,8 @@ fn setup(start: Count, alba: Str, basil: Str) -> Setup {
   Setup { start, routines: Pair { alba: routine(alba), basil: routine(basil) } }
 }
 
+pub fn number_after(number: Int) -> Int { number % last_number + 1 }
+
 // A number always gives the same puzzle, so that it can be saved, or sent to a friend.
 pub fn puzzle_numbered(number: PuzzleNumber) -> Puzzle {
   if handmade.get(number - 1) is some(puzzle) { return puzzle }

@@ -1,6 +1,40 @@
-// The puzzle that's open.
-import ../rules/pattern_book { puzzle_numbered }
+// The puzzle that's open, and the player's saved progress.
+import json { Json }
+import router
+import storage
+import ../rules/pattern_book { PuzzleNumber, puzzle_numbered }
+import ../rules/progress { Progress }
+import ../rules/trials { Order, Setup }
 
-pub live puzzle = puzzle_numbered(1)
+data Saved { puzzles: Map<Int, Progress> = Map() }
+Saved is Json
+
+live saved = storage.slot("two-knitters", Saved {})
+
+pub live number: PuzzleNumber = number_in_address() else 1
+pub live puzzle = puzzle_numbered(@number)
 pub live setup = @puzzle.setup
 pub live wanted = @puzzle.wanted()
+pub live progress = progress_on(@number, @setup)
+
+fn number_in_address() -> PuzzleNumber? {
+  text = try router.query("scarf")
+  PuzzleNumber.of(try text.to_int())
+}
+
+pub fn progress_on(puzzle_number: Int, its_setup: Setup) -> Progress {
+  if @saved.value.puzzles.get(puzzle_number) is some(found) and found.fits(its_setup) {
+    return found
+  }
+
+  Progress {}
+}
+
+fn change(update: fn(edit Progress)) {
+  var changed = copy @progress
+  update(edit changed)
+  key = @number
+  @saved.change(it => it.puzzles[key] = copy changed)
+}
+
+pub fn record(order: Order) { change(it => it.record(order)) }

@@ -3,20 +3,45 @@ import ../rules/knitters { Knitter }
 import ../rules/trials { Order }
 import ./game
 
-pub var order: Order = []
+// The turns that have been taken, followed by any that can be redone.
+pub var timeline: Order = []
+var turns_taken: Size = 0
 
+pub live order: Order = @timeline[..@turns_taken]
 pub live is_over = game.setup.is_complete(@order)
 pub live outcome = if @is_over { some(game.setup.outcome(@order)) } else { none }
 
 // The room is hidden from the player until the trial is over.
 pub live visible_room = if @is_over { some(game.setup.room_after(@order)) } else { none }
 
+// An order only makes sense in the puzzle that it was played in.
+task follow_puzzle {
+  restart on game.number
+
+  restart()
+}
+
 pub fn can_move(knitter: Knitter) -> Bool { not game.setup.has_finished(knitter, @order) }
 
 pub fn move(knitter: Knitter) {
-  if can_move(knitter) { @order.push(knitter) }
+  if not can_move(knitter) { return }
+  if @timeline.get(@turns_taken) != knitter { @timeline = @order + [knitter] }
+  @turns_taken += 1
+  if @is_over { game.record(@order) }
 }
 
-pub fn undo() { _ = @order.pop() }
+pub fn undo() {
+  if @turns_taken > 0 { @turns_taken -= 1 }
+}
 
-pub fn restart() { @order = [] }
+pub fn redo() {
+  if @timeline.get(@turns_taken) is some(knitter) { move(knitter) }
+}
+
+pub fn restart() { show([]) }
+
+// Jumps to the end of an order.
+pub fn show(shown: Order) {
+  @timeline = shown
+  @turns_taken = shown.size
+}

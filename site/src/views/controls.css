@@ -1,3 +1,4 @@
+.progress { display: flex; justify-content: center }
 .movers { display: grid; grid-template-columns: 1fr 1fr; gap: 0.75rem }
 
 .mover {
@@ -26,4 +27,5 @@
 }
 
 .ending { display: flex; flex-wrap: wrap; align-items: center; justify-content: end; gap: 0.5rem }
+.ending .row { --gap: 0.25rem }
 .report { display: flex; flex: 1 1 14rem; align-items: center; min-height: 3em }

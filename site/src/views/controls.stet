@@ -5,8 +5,12 @@ import ../rules/mistakes { mistakes }
 import ../rules/trials { turns_of }
 import ../state/game
 import ../state/trial
+import ./timeline { Timeline }
 
 pub view Controls() {
+  <div class="progress">
+    <Timeline order={trial.timeline} taken={trial.order.size} scale={1.15}/>
+  </div>
   <div class="movers">
     for knitter in Knitter.all { <MoveButton knitter={knitter}/> }
   </div>
@@ -15,6 +19,9 @@ pub view Controls() {
     <div class="row">
       <button class="ghost" disabled={trial.order.is_empty()} on.click={trial.undo()}>
         <Icon name={icons.undo_2}/>"Undo"
+      </button>
+      <button class="ghost" disabled={trial.order == trial.timeline} on.click={trial.redo()}>
+        <Icon name={icons.redo_2}/>"Redo"
       </button>
       <button disabled={trial.order.is_empty()} on.click={trial.restart()}>
         <Icon name={icons.rotate_ccw}/>"New trial"

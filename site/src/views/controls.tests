@@ -1,5 +1,5 @@
 import test_tabs { open_tab }
-import ./player { play, scarf_in, shown }
+import ./player { order_in, play, scarf_in, shown }
 
 with test_tabs
 
@@ -29,4 +29,15 @@ test "a knitter who has finished can't move until a step is undone" {
   expect tab.is_disabled("Move Alba")
   tab.click("Undo")
   expect not tab.is_disabled("Move Alba")
+}
+
+test "undone turns can be redone, until a different one is taken" {
+  tab = open_tab("/")
+  play(tab, "AABA")
+  for label in ["Undo", "Undo", "Redo"] { tab.click(label) }
+  expect order_in(tab, "#trial") == "Order: Alba 1–2, Basil 1"
+  expect shown(tab, "#trial .bead") == "1 2 1 3"
+  play(tab, "B")
+  expect order_in(tab, "#trial") == "Order: Alba 1–2, Basil 1–2"
+  expect tab.is_disabled("Redo")
 }

@@ -8,6 +8,11 @@ pub fn play(tab: BrowserTab, order: Str) {
   }
 }
 
+// The order that a timeline inside an element shows, in words.
+pub fn order_in(tab: BrowserTab, selector: Str) -> Text? {
+  tab.attribute(css("{selector} .timeline"), "aria-label")
+}
+
 // The texts of all that a selector matches, joined by spaces.
 pub fn shown(tab: BrowserTab, selector: Str) -> Text { tab.texts(css(selector)).join(" ") }
 

@@ -1,0 +1,32 @@
+// The trials that have been played, newest first.
+import ../rules/trials { Order }
+import ../state/game
+import ../state/trial
+import ./scarf { Scarf }
+import ./timeline { Timeline }
+
+pub view Notebook() {
+  <section class="panel notebook">
+    <h3>"Notebook"</h3>
+    if game.progress.trials.is_empty() {
+      <p class="muted">
+        "Each finished trial is written down here. Try letting Alba go from start to finish, and "
+        "then try having Basil interrupt her."
+      </p>
+    } else {
+      <ol>
+        for i, order in reverse game.progress.trials key i { <Entry number={i + 1} order={order}/> }
+      </ol>
+    }
+  </section>
+}
+
+view Entry(number: Int, order: Order) {
+  <li class="entry" aria-current={order == trial.order}>
+    <button class="ghost small" aria-label="Show trial {number}" on.click={trial.show(order)}>
+      "Trial {number}"
+    </button>
+    <div class="order"><Timeline order={order} taken={order.size} scale={0.75}/></div>
+    <div class="observed"><Scarf outcome={game.setup.outcome(order)}/></div>
+  </li>
+}
