@@ -1,4 +1,5 @@
 import site
+import widgets/toasts
 import widgets/tooltips
 import ./state/game
 import ./views/controls { Controls }
@@ -6,6 +7,7 @@ import ./views/notebook { Notebook }
 import ./views/parlor { Parlor }
 import ./views/picker { Picker }
 import ./views/scarf { Scarf, Stitches }
+import ./views/theory { TheoryForm }
 
 const config = site.Config { base: "./" }
 
@@ -23,8 +25,12 @@ view Page() {
           <Controls/>
         </section>
       </div>
-      <Notebook/>
+      <div class="desk">
+        <TheoryForm/>
+        <Notebook/>
+      </div>
     </main>
+    <toasts.ToastList/>
     <tooltips.Tooltips/>
     <Stitches/>
   </div>

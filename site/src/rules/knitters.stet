@@ -14,6 +14,7 @@ pub fn Knitter.other(self) -> Knitter {
 
 // Something that each knitter has one of.
 pub data Pair<T> { alba: T, basil: T }
+pub Pair<T: Json> is Json
 
 pub fn Pair.of(self, knitter: Knitter) -> edit T {
   if knitter == :alba { @alba } else { @basil }
@@ -25,6 +26,8 @@ pub table Step | title: Str | meaning: Str {
   knit         | "Knit"     | "knits the row that has the remembered number"
   write        | "Write"    | "sets the counter to the remembered number"
 }
+
+pub Step is Json
 
 // Two routines of this length interleave in 12,870 ways, which is few enough to try them all.
 pub const max_steps = 8

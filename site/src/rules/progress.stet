@@ -1,14 +1,51 @@
 // What the player has done on one puzzle. This is what the browser saves.
 import json { Json }
+import ./knitters { Knitter, Pair }
+import ./theories { Theory, blank_theory }
 import ./trials { Order, Setup }
 
-// Only a trial's order is kept, since its outcome can be worked out again.
-pub data Progress { trials: List<Order> = [] }
+// The furthest that the player has got.
+pub table Standing | title: Str {
+  unsolved         | "not solved"
+  deduced          | "routines found"
+}
+
+pub Standing is Json
+
+pub data Progress {
+  trials: List<Order> = [],  // A trial's outcome isn't kept, since it can be worked out again.
+  theory: Theory,
+  revealed: Pair<Size> = Pair { alba: 0, basil: 0 },  // How many steps peeking has given away.
+  peeks: Size = 0,
+  standing: Standing = :unsolved,
+}
+
 pub Progress is Json
 
+pub fn Progress.new(setup: Setup) -> Progress { Progress { theory: blank_theory(setup) } }
+
 // Saved progress may have been edited by hand, or be for an older version of the puzzle.
-pub fn Progress.fits(self, setup: Setup) -> Bool { @trials.all(order => setup.is_complete(order)) }
+pub fn Progress.fits(self, setup: Setup) -> Bool {
+  @trials.all(order => setup.is_complete(order))
+    and Knitter.all.all(knitter => @theory.of(knitter).size == setup.length(knitter))
+}
 
 pub fn Progress.record(edit self, order: Order) {
   if not @trials.has(order) { @trials.push(order) }
+}
+
+// Reveals a knitter's routine as far as the first step that the theory doesn't have right.
+pub fn Progress.peek(edit self, knitter: Knitter, truth: Setup) {
+  @peeks += 1
+  for index, step in truth.routines.of(knitter) {
+    @revealed.of(knitter) = index + 1
+    if @theory.of(knitter)[index] != step {
+      @theory.of(knitter)[index] = step
+      return
+    }
+  }
+}
+
+pub fn Progress.reach(edit self, standing: Standing) {
+  if Int(standing) > Int(@standing) { @standing = standing }
 }

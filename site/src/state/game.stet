@@ -4,7 +4,7 @@ import router
 import storage
 import ../rules/pattern_book { PuzzleNumber, puzzle_numbered }
 import ../rules/progress { Progress }
-import ../rules/trials { Order, Setup }
+import ../rules/trials { Setup }
 
 data Saved { puzzles: Map<Int, Progress> = Map() }
 Saved is Json
@@ -16,6 +16,7 @@ pub live puzzle = puzzle_numbered(@number)
 pub live setup = @puzzle.setup
 pub live wanted = @puzzle.wanted()
 pub live progress = progress_on(@number, @setup)
+pub live is_deduced = @progress.standing != :unsolved
 
 fn number_in_address() -> PuzzleNumber? {
   text = try router.query("scarf")
@@ -27,14 +28,13 @@ pub fn progress_on(puzzle_number: Int, its_setup: Setup) -> Progress {
     return found
   }
 
-  Progress {}
+  Progress(its_setup)
 }
 
-fn change(update: fn(edit Progress)) {
+// Changes the progress on the open puzzle, and saves it.
+pub fn change(update: fn(edit Progress)) {
   var changed = copy @progress
   update(edit changed)
   key = @number
   @saved.change(it => it.puzzles[key] = copy changed)
 }
-
-pub fn record(order: Order) { change(it => it.record(order)) }

@@ -27,7 +27,7 @@ pub fn move(knitter: Knitter) {
   if not can_move(knitter) { return }
   if @timeline.get(@turns_taken) != knitter { @timeline = @order + [knitter] }
   @turns_taken += 1
-  if @is_over { game.record(@order) }
+  if @is_over { game.change(it => it.record(@order)) }
 }
 
 pub fn undo() {

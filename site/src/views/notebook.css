@@ -13,3 +13,4 @@ ol { margin: 0 -0.5rem -0.5rem; padding: 0; list-style: none }
 .entry[aria-current="true"] { background: color-mix(in srgb, #f2c14e 13%, transparent) }
 .entry > div { min-width: 0 }
 .observed { margin-left: auto }
+.predicted { display: flex; flex: 100%; align-items: center; justify-content: end; gap: 0.6rem }

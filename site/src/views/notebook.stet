@@ -1,5 +1,7 @@
 // The trials that have been played, newest first.
+import icons { Icon }
 import ../rules/trials { Order }
+import ../state/deduction
 import ../state/game
 import ../state/trial
 import ./scarf { Scarf }
@@ -28,5 +30,11 @@ view Entry(number: Int, order: Order) {
     </button>
     <div class="order"><Timeline order={order} taken={order.size} scale={0.75}/></div>
     <div class="observed"><Scarf outcome={game.setup.outcome(order)}/></div>
+    if deduction.wrong_prediction(order) is some(predicted) {
+      <div class="predicted bad">
+        <span><Icon name={icons.x}/>" Your theory would give"</span>
+        <Scarf outcome={predicted}/>
+      </div>
+    }
   </li>
 }

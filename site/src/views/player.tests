@@ -1,11 +1,18 @@
 // What a player does and reads, for the page tests to share.
 import test_tabs { BrowserTab, css }
+import ../rules/knitters { routine }
 
 // Moves the knitters in an order such as "ABBA".
 pub fn play(tab: BrowserTab, order: Str) {
   for initial in order.bytes {
     tab.click(if initial == 'A' { "Move Alba" } else { "Move Basil" })
   }
+}
+
+// Marks a theory, given each routine's initials.
+pub fn mark(tab: BrowserTab, alba: Str, basil: Str) {
+  for i, step in routine(alba) { tab.click("Alba {i + 1}: {step.title}") }
+  for i, step in routine(basil) { tab.click("Basil {i + 1}: {step.title}") }
 }
 
 // The order that a timeline inside an element shows, in words.
