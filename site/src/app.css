@@ -13,7 +13,7 @@
 h1 { margin: 0 auto 0 0; font-size: clamp(1.25rem, 4vw, 1.7rem) }
 
 main { display: grid; grid-template-columns: minmax(0, 1fr); gap: 1.25rem; align-items: start }
-.play, .desk { display: grid; grid-template-columns: minmax(0, 1fr); gap: 0.75rem }
+.play { display: grid; grid-template-columns: minmax(0, 1fr); gap: 0.75rem }
 
 .brief { display: flex; flex-wrap: wrap; align-items: center; gap: 0.5rem 1rem }
 .brief hgroup { flex: 1 1 15rem }

@@ -3,11 +3,10 @@ import widgets/toasts
 import widgets/tooltips
 import ./state/game
 import ./views/controls { Controls }
-import ./views/notebook { Notebook }
+import ./views/desk { Desk }
 import ./views/parlor { Parlor }
 import ./views/picker { Picker }
 import ./views/scarf { Scarf, Stitches }
-import ./views/theory { TheoryForm }
 
 const config = site.Config { base: "./" }
 
@@ -25,10 +24,7 @@ view Page() {
           <Controls/>
         </section>
       </div>
-      <div class="desk">
-        <TheoryForm/>
-        <Notebook/>
-      </div>
+      <Desk/>
     </main>
     <toasts.ToastList/>
     <tooltips.Tooltips/>

@@ -3,6 +3,7 @@ import json { Json }
 import ./knitters { Knitter, Pair }
 import ./theories { Theory, blank_theory }
 import ./trials { Order, Setup }
+import ./waits { Wait }
 
 // The furthest that the player has got.
 pub table Standing | title: Str {
@@ -17,6 +18,7 @@ pub data Progress {
   theory: Theory,
   revealed: Pair<Size> = Pair { alba: 0, basil: 0 },  // How many steps peeking has given away.
   peeks: Size = 0,
+  waits: List<Wait> = [],
   standing: Standing = :unsolved,
 }
 
@@ -28,6 +30,8 @@ pub fn Progress.new(setup: Setup) -> Progress { Progress { theory: blank_theory(
 pub fn Progress.fits(self, setup: Setup) -> Bool {
   @trials.all(order => setup.is_complete(order))
     and Knitter.all.all(knitter => @theory.of(knitter).size == setup.length(knitter))
+    and @waits.all(wait => wait.fits(setup))
+    and Set.of(@waits).size == @waits.size
 }
 
 pub fn Progress.record(edit self, order: Order) {

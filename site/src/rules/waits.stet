@@ -1,10 +1,12 @@
 // Waiting points, and the orders that they leave possible.
+import json { Json }
 import ./knitters { Knitter, Pair }
 import ./trials { Setup, turns_of }
 
 // `waiter` doesn't take their step `step` until the other knitter has finished their step `until`.
 // Both are counted from 0.
 pub data Wait { waiter: Knitter, step: Size, until: Size }
+pub Wait is Json
 
 // Whether both of the steps that it names exist.
 pub fn Wait.fits(self, setup: Setup) -> Bool {

@@ -37,5 +37,6 @@ pub fn check_theory() {
   } else {
     game.change(it => it.reach(:deduced))
     toasts.show("That's it! Your theory predicts every possible order.", kind: :success)
+    Window.focus("desk")
   }
 }

@@ -5,6 +5,12 @@ import storage
 import ../rules/pattern_book { PuzzleNumber, puzzle_numbered }
 import ../rules/progress { Progress }
 import ../rules/trials { Setup }
+import ../rules/waits { Wait }
+
+pub table Stage | title: Str {
+  deduce        | "Work out the routines"
+  repair        | "Mend the scarf"
+}
 
 data Saved { puzzles: Map<Int, Progress> = Map() }
 Saved is Json
@@ -17,6 +23,21 @@ pub live setup = @puzzle.setup
 pub live wanted = @puzzle.wanted()
 pub live progress = progress_on(@number, @setup)
 pub live is_deduced = @progress.standing != :unsolved
+
+// The repair opens once the routines are known, unless the player goes back to their notes.
+var chosen_stage = Stage.repair
+pub live stage = if @is_deduced { @chosen_stage } else { Stage.deduce }
+
+// The waiting points in force. The notebook's trials are always played without any.
+pub live waits: List<Wait> = if @stage == :repair { @progress.waits } else { [] }
+
+task forget_chosen_stage {
+  restart on @number, @is_deduced
+
+  go_to(:repair)
+}
+
+pub fn go_to(next: Stage) { @chosen_stage = next }
 
 fn number_in_address() -> PuzzleNumber? {
   text = try router.query("scarf")

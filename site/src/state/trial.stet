@@ -1,6 +1,7 @@
 // The trial that's being played.
 import ../rules/knitters { Knitter }
 import ../rules/trials { Order }
+import ../rules/waits
 import ./game
 
 // The turns that have been taken, followed by any that can be redone.
@@ -11,23 +12,31 @@ pub live order: Order = @timeline[..@turns_taken]
 pub live is_over = game.setup.is_complete(@order)
 pub live outcome = if @is_over { some(game.setup.outcome(@order)) } else { none }
 
-// The room is hidden from the player until the trial is over.
-pub live visible_room = if @is_over { some(game.setup.room_after(@order)) } else { none }
+pub live is_stuck = not @is_over and not can_move(:alba) and not can_move(:basil)
 
-// An order only makes sense in the puzzle that it was played in.
-task follow_puzzle {
-  restart on game.number
+// While the routines are secret, the room is hidden until the trial is over.
+pub live visible_room = if @is_over or game.stage == :repair {
+  some(game.setup.room_after(@order))
+} else {
+  none
+}
+
+// An order only makes sense under the rules that it was played by.
+task follow_rules {
+  restart on game.number, game.stage, game.waits
 
   restart()
 }
 
-pub fn can_move(knitter: Knitter) -> Bool { not game.setup.has_finished(knitter, @order) }
+pub fn can_move(knitter: Knitter) -> Bool {
+  waits.can_move(knitter, @order, game.setup, game.waits)
+}
 
 pub fn move(knitter: Knitter) {
   if not can_move(knitter) { return }
   if @timeline.get(@turns_taken) != knitter { @timeline = @order + [knitter] }
   @turns_taken += 1
-  if @is_over { game.change(it => it.record(@order)) }
+  if @is_over and game.stage == :deduce { game.change(it => it.record(@order)) }
 }
 
 pub fn undo() {

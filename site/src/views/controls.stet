@@ -42,7 +42,13 @@ view MoveButton(knitter: Knitter) {
   >
     <b>"Move {knitter.title}"</b>
     <small>
-      if @steps_left == 0 { "finished" } else { "{@steps_left.with_noun("step", "steps")} left" }
+      if @steps_left == 0 {
+        "finished"
+      } else if not trial.can_move(knitter) {
+        "waiting for {knitter.other().title}"
+      } else {
+        "{@steps_left.with_noun("step", "steps")} left"
+      }
     </small>
   </button>
 }
@@ -50,6 +56,10 @@ view MoveButton(knitter: Knitter) {
 view Report() {
   <p class="report" role="status">
     match trial.outcome {
+      none if trial.is_stuck => <b class="bad">"Each is waiting for the other, forever."</b>
+      none if game.stage == :repair => <span class="muted">
+        "Nothing is hidden now. Try an order."
+      </span>
       none => <span class="muted">"Choose who moves. You'll see the scarf when both finish."</span>
       some(outcome) if outcome == game.wanted => <b class="good">"This one matches the pattern."</b>
       some(outcome) => <b class="bad">{mistakes(outcome, game.wanted).join(" ")}</b>

@@ -25,6 +25,7 @@ text { font-weight: 700; text-anchor: middle }
 
 .thought { fill: var(--sheet) }
 .remembered { fill: var(--knitter); font-size: 27px }
+.intention { fill: var(--foreground); font-size: 11.5px; font-weight: 400 }
 
 .strand { fill: none; stroke: #f2c14e; stroke-width: 2.5; stroke-linecap: round }
 .ball { fill: #f2c14e; transition: rotate 0.4s }

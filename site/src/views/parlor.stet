@@ -2,6 +2,7 @@
 // until the player may see it.
 import ../rules/knitters { Knitter }
 import ../rules/trials { Outcome, Stripe, turns_of }
+import ../rules/waits { is_waiting, position_after }
 import ../state/game
 import ../state/trial
 import ./scarf { Patch, describe }
@@ -36,12 +37,13 @@ fn description() -> Text {
 
 view Seat(knitter: Knitter) {
   <g transform="translate({if knitter == :alba { -212 } else { 212 }} 296)">
-    <Sitter knitter={knitter} mood={mood()} steps_taken={turns_of(knitter, trial.order)}/>
+    <Sitter knitter={knitter} mood={mood(knitter)} steps_taken={turns_of(knitter, trial.order)}/>
     <Thought knitter={knitter}/>
   </g>
 }
 
-fn mood() -> Mood {
+fn mood(knitter: Knitter) -> Mood {
+  if is_waiting(knitter, position_after(trial.order), game.waits) { return :waiting }
   outcome = trial.outcome else return :busy
   if outcome == game.wanted { :pleased } else { :dismayed }
 }
@@ -54,9 +56,22 @@ view Thought(knitter: Knitter) {
     <circle cx={@inward * 48} cy="-209" r="6"/>
     <g transform="translate({@inward * 76} -246)">
       <ellipse rx="42" ry="31"/>
-      <text class="remembered" y="10">"?"</text>
+      if game.stage == :repair and trial.visible_room is some(room) {
+        has_started = trial.order.has(knitter)
+        <text class="remembered" y="3">
+          if has_started { "{room.remembered.of(knitter)}" } else { "…" }
+        </text>
+        <text class="intention" y="17">{intention(knitter)}</text>
+      } else {
+        <text class="remembered" y="10">"?"</text>
+      }
     </g>
   </g>
+}
+
+fn intention(knitter: Knitter) -> Text {
+  next = game.setup.routines.of(knitter).get(turns_of(knitter, trial.order)) else return "done"
+  if trial.can_move(knitter) { "next: {next.title}" } else { "waiting" }
 }
 
 view Backdrop() {

@@ -1,6 +1,7 @@
 // What a player does and reads, for the page tests to share.
-import test_tabs { BrowserTab, css }
+import test_tabs { BrowserTab, css, open_tab }
 import ../rules/knitters { routine }
+import ../rules/shorthand { waits_of }
 
 // Moves the knitters in an order such as "ABBA".
 pub fn play(tab: BrowserTab, order: Str) {
@@ -13,6 +14,25 @@ pub fn play(tab: BrowserTab, order: Str) {
 pub fn mark(tab: BrowserTab, alba: Str, basil: Str) {
   for i, step in routine(alba) { tab.click("Alba {i + 1}: {step.title}") }
   for i, step in routine(basil) { tab.click("Basil {i + 1}: {step.title}") }
+}
+
+// Opens a scarf, and gets past the deduction by peeking at every step.
+pub fn open_repair(number: Int) -> BrowserTab {
+  tab = open_tab("/?scarf={number}")
+  for button in ["Peek at Alba", "Peek at Basil"] {
+    while not tab.is_disabled(button) { tab.click(button) }
+  }
+
+  tab.click("Check my theory")
+  tab
+}
+
+// Adds waiting points such as "A3<B1 A4<B3", where Alba's third step comes before Basil's first.
+pub fn add_waits(tab: BrowserTab, waits: Str) {
+  for wait in waits_of(waits) {
+    tab.click(css(".steps.by-{wait.waiter.name} button:nth-of-type({wait.step + 1})"))
+    tab.click(css(".steps.invited button:nth-of-type({wait.until + 1})"))
+  }
 }
 
 // The order that a timeline inside an element shows, in words.

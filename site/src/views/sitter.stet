@@ -1,7 +1,7 @@
 // A knitter in an armchair, drawn with the origin on the floor between their feet.
 import ../rules/knitters { Knitter }
 
-pub type Mood = busy | pleased | dismayed
+pub type Mood = busy | waiting | pleased | dismayed
 
 pub view Sitter(knitter: Knitter, mood: Mood, steps_taken: Int) {
   <g class="sitter by-{knitter.name}" data-mood={mood.name}>
@@ -55,12 +55,14 @@ view Head(knitter: Knitter, mood: Mood) {
 
 table eyes(mood: Mood) -> Literal {
   :busy     => "M-14 0q3 4 6 0M8 0q3 4 6 0"
+  :waiting  => "M-14 0h6M8 0h6"
   :pleased  => "M-14 2q3 -6 6 0M8 2q3 -6 6 0"
   :dismayed => "M-11 -2v4M11 -2v4"
 }
 
 table mouth(mood: Mood) -> Literal {
   :busy     => "M-5 16q5 3 10 0"
+  :waiting  => "M-5 18l10 -2"
   :pleased  => "M-8 14q8 10 16 0"
   :dismayed => "M-6 19q6 -6 12 0"
 }

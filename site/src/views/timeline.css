@@ -5,4 +5,6 @@ line { stroke: #dba93a; stroke-width: 2.5 }
 .lane circle { fill: var(--seam) }
 .bead circle { fill: var(--sheet); stroke: var(--knitter); stroke-dasharray: 3 2 }
 .bead.taken circle { fill: var(--knitter); stroke: none }
-.bead.taken text { fill: var(--on-knitter) }
+.bead { color: var(--knitter); font-size: 14px }
+.bead.taken { color: var(--on-knitter) }
+.bead text { fill: currentColor }

@@ -2,6 +2,7 @@
 import ../rules/knitters { Knitter }
 import ../rules/trials { Order, turns_of }
 import ../state/game
+import ./step_icon { StepIcon }
 
 const label_width = 18
 const spacing = 30
@@ -39,7 +40,11 @@ pub view Timeline(order: Order, taken: Size, scale: F64 = 1.0) {
 view Bead(knitter: Knitter, step: Size, is_taken: Bool) {
   <g class="bead by-{knitter.name}" class.taken={is_taken}>
     <circle r="11.5"/>
-    <text y="4.5">"{step + 1}"</text>
+    if game.stage == :repair and game.setup.routines.of(knitter).get(step) is some(known) {
+      <StepIcon step={known} x="-7" y="-7" width="14" height="14"/>
+    } else {
+      <text y="4.5">"{step + 1}"</text>
+    }
   </g>
 }
 

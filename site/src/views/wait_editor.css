@@ -1,0 +1,36 @@
+.editor { display: grid; flex: 3 1 18rem; grid-template-columns: 1fr 5rem 1fr; align-items: start }
+
+/* The threads are drawn at 16 units to the rem, with a step every 2.25rem. */
+.steps { display: grid; grid-auto-rows: 2rem; grid-template-rows: 1.5rem; gap: 0.25rem }
+.threads { width: 5rem; margin-top: 1.75rem; overflow: visible }
+
+h4 { color: var(--knitter); font-size: 1rem }
+
+.steps button {
+  justify-content: start;
+  gap: 0.4rem;
+  height: 2rem;
+  min-height: 0;
+  padding: 0 0.6rem;
+  border: 1px dashed transparent;
+  border-radius: 7px;
+  background: color-mix(in srgb, var(--knitter) 12%, var(--sheet));
+  white-space: nowrap;
+}
+
+.steps button:hover { background: color-mix(in srgb, var(--knitter) 24%, var(--sheet)) }
+.steps button[aria-pressed="true"] { background: var(--knitter); color: var(--on-knitter) }
+.steps.invited button { border-color: var(--knitter) }
+
+.thread { fill: var(--knitter) }
+.cord { fill: none; stroke: var(--knitter); stroke-width: 2.5 }
+.pause { stroke: var(--on-knitter); stroke-width: 2.2 }
+
+.waits { display: grid; margin: 0; padding: 0; list-style: none }
+.waits li { display: flex; align-items: center; gap: 0.5rem; margin: 0; color: var(--knitter) }
+.waits span { flex: 1; color: var(--foreground) }
+
+/* There's room for two lines, so that the steps don't move between the two picks. */
+@media (max-width: 40rem) {
+  .instruction { min-height: 3em }
+}
