@@ -9,6 +9,8 @@ import ./waits { Wait }
 pub table Standing | title: Str {
   unsolved         | "not solved"
   deduced          | "routines found"
+  reliable         | "mended"
+  perfect          | "mended perfectly"
 }
 
 pub Standing is Json

@@ -34,12 +34,14 @@ pub fn can_move(knitter: Knitter) -> Bool {
 
 pub fn move(knitter: Knitter) {
   if not can_move(knitter) { return }
+  replay.stop()
   if @timeline.get(@turns_taken) != knitter { @timeline = @order + [knitter] }
   @turns_taken += 1
   if @is_over and game.stage == :deduce { game.change(it => it.record(@order)) }
 }
 
 pub fn undo() {
+  replay.stop()
   if @turns_taken > 0 { @turns_taken -= 1 }
 }
 
@@ -51,6 +53,19 @@ pub fn restart() { show([]) }
 
 // Jumps to the end of an order.
 pub fn show(shown: Order) {
+  replay.stop()
   @timeline = shown
   @turns_taken = shown.size
+}
+
+// Plays an order from its start, until it ends or the player takes over.
+pub action replay(shown: Order, pause: Duration = 800ms) {
+  restart if running
+
+  @timeline = shown
+  @turns_taken = 0
+  while @turns_taken < @timeline.size {
+    await sleep(pause)
+    @turns_taken += 1
+  }
 }

@@ -8,11 +8,13 @@ pub view Picker() {
 
   <nav aria-label="Scarves">
     for i, puzzle in handmade key i {
+      standing = game.progress_on(i + 1, puzzle.setup).standing
       <a
         href="?scarf={i + 1}"
+        data-standing={standing.name}
         aria-label="Scarf {i + 1}"
         aria-current={if game.number == i + 1 { "page" }}
-        data-tip={puzzle.title}
+        data-tip="{puzzle.title}: {standing.title}"
       >
         "{i + 1}"
       </a>

@@ -1,0 +1,67 @@
+import test_tabs { css, wait }
+import ./player { add_waits, open_repair, order_in, scarf_in, shown }
+
+with test_tabs
+
+test "a repair that's too loose is shown an order that spoils the scarf" {
+  tab = open_repair(2)
+  add_waits(tab, "B3<A1")
+  tab.click("Check every order")
+  expect shown(tab, ".verdict h4") == "This order spoils the scarf"
+  expect shown(tab, ".finding") == "The rows are out of order."
+  expect shown(tab, ".example") == "The order is Basil 1–3, Alba 1–4, Basil 4."
+  expect scarf_in(tab, ".verdict") == "A7 B6 7"
+  expect shown(tab, ".hanging-scarf .patch") == "A7 B6"
+}
+
+test "a repair that's too tight is shown an order that leaves both waiting" {
+  tab = open_repair(2)
+  add_waits(tab, "B3<A1 A2<B3")
+  tab.click("Check every order")
+  expect shown(tab, ".finding").starts_with("Alba waits at her step 1, and Basil at his step 3.")
+  expect shown(tab, ".example") == "The order is Basil 1–2."
+  expect shown(tab, ".intention") == "waiting waiting"
+  add_waits(tab, "A1<B1")
+  expect shown(tab, ".example") == ""
+  tab.click("Check every order")
+  expect shown(tab, ".example") == "It happens before anyone has moved."
+}
+
+test "a reliable repair can be made perfect, and the best result is kept" {
+  tab = open_repair(2)
+  add_waits(tab, "B4<A1")
+  tab.click("Check every order")
+  expect shown(tab, ".verdict h4") == "The scarf is reliable!"
+  expect shown(tab, ".example") == "The order is Basil 1–3, Alba 1–2, Basil 4, Alba 3–4."
+  expect shown(tab, "[data-standing=reliable]") == "2"
+
+  add_waits(tab, "B3<A1 B4<A3")
+  tab.click("Check every order")
+  expect shown(tab, ".finding").ends_with("It took you 0 trials and 8 peeks.")
+  wait(2s)
+  expect shown(tab, ".report") == "This one matches the pattern."
+
+  add_waits(tab, "B4<A1")
+  tab.click("Check every order")
+  tab.click("Next scarf")
+  expect shown(tab, "h2") == "3. On a Roll"
+  expect shown(tab, "[data-standing=perfect]") == "2"
+}
+
+test "watching an order stops when the player takes over" {
+  (button, left_at) = each(
+    ("Undo", "Order: Basil 1"),
+    ("Move Alba", "Order: Basil 1–2, Alba 1"),
+    ("New trial", "Order: nobody has moved"),
+    ("Work out the routines", "Order: nobody has moved"),
+    ("Scarf 2", "Order: nobody has moved"),
+  )
+  tab = open_repair(1)
+  tab.click("Check every order")
+  for _ in 0..2 { tab.click("Watch it") }
+  wait(2s)
+  expect order_in(tab, "#trial") == "Order: Basil 1–2"
+  tab.click(button)
+  wait(10s)
+  expect order_in(tab, "#trial") == left_at
+}
