@@ -1,2 +1,4 @@
-footer { display: flex; align-items: center; justify-content: end; gap: 0.75rem }
+.workings { display: flex; flex-wrap: wrap; align-items: start; gap: 0.75rem 1.5rem }
+
+footer { display: flex; align-items: center; justify-content: space-between; gap: 0.75rem }
 footer button { flex: none }

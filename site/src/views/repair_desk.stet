@@ -1,5 +1,6 @@
 // Where the player mends the scarf.
 import ../state/repair
+import ./order_map { OrderMap }
 import ./verdict { VerdictCard }
 import ./wait_editor { Instruction, WaitEditor, WaitList }
 
@@ -9,10 +10,17 @@ pub view RepairDesk() {
       <h3>"Where should they wait?"</h3>
       <Instruction/>
     </hgroup>
-    <WaitEditor/>
+    <div class="workings">
+      <WaitEditor/>
+      <OrderMap/>
+    </div>
     <WaitList/>
     <div>
       <footer>
+        <p class="tally">
+          <b>"{repair.allowed_orders.size.with_commas()} of {repair.orders.size.with_commas()}"</b>
+          " orders can still happen."
+        </p>
         <button class="primary" on.click={repair.check()}>"Check every order"</button>
       </footer>
       <div id="verdict" aria-live="polite">
