@@ -37,6 +37,9 @@ h1, h2, h3 { font-family: var(--font-heading) }
 .good { color: var(--good) }
 .bad { color: var(--bad) }
 
+/* In its usual corner, a toast would cover the trial that it points to. */
+.toasts { --toasts-inset: 4rem 1rem auto auto }
+
 @media (prefers-reduced-motion: reduce) {
   * { animation: none !important; transition: none !important }
 }

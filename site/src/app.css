@@ -10,7 +10,8 @@
   border-bottom: 2px dashed var(--seam);
 }
 
-h1 { margin: 0 auto 0 0; font-size: clamp(1.25rem, 4vw, 1.7rem) }
+.masthead hgroup { margin-right: auto }
+h1 { font-size: clamp(1.25rem, 4vw, 1.7rem) }
 
 main { display: grid; grid-template-columns: minmax(0, 1fr); gap: 1.25rem; align-items: start }
 .play { display: grid; grid-template-columns: minmax(0, 1fr); gap: 0.75rem }
@@ -23,4 +24,9 @@ main { display: grid; grid-template-columns: minmax(0, 1fr); gap: 1.25rem; align
 
 @media (min-width: 62rem) {
   main { grid-template-columns: repeat(2, minmax(0, 1fr)) }
+}
+
+/* The knitters stay in view beside a long notebook, if the window is tall enough for them. */
+@media (min-width: 62rem) and (min-height: 41rem) {
+  .play { position: sticky; top: 0.75rem }
 }

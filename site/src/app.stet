@@ -13,7 +13,10 @@ const config = site.Config { base: "./" }
 view Page() {
   <div class="page">
     <header class="masthead">
-      <h1>"Two Knitters, One Counter"</h1>
+      <hgroup>
+        <h1>"Two Knitters, One Counter"</h1>
+        <p>"Their scarf keeps coming out wrong. Find out why, and mend it."</p>
+      </hgroup>
       <Picker/>
     </header>
     <main>

@@ -25,10 +25,10 @@ pub view Notebook() {
 
 view Entry(number: Int, order: Order) {
   <li class="entry" aria-current={order == trial.order}>
-    <button class="ghost small" aria-label="Show trial {number}" on.click={trial.show(order)}>
-      "Trial {number}"
+    <button class="icon small" aria-label="Show trial {number}" on.click={trial.show(order)}>
+      "{number}"
     </button>
-    <div class="order"><Timeline order={order} taken={order.size} scale={0.75}/></div>
+    <div class="order"><Timeline order={order} taken={order.size} scale={0.8}/></div>
     <div class="observed"><Scarf outcome={game.setup.outcome(order)}/></div>
     if deduction.wrong_prediction(order) is some(predicted) {
       <div class="predicted bad">

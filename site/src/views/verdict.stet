@@ -73,11 +73,11 @@ view Example(order: Order) {
   if order.is_empty() {
     <p class="example">"It happens before anyone has moved."</p>
   } else {
+    <Timeline order={order} taken={order.size}/>
     <div class="spread">
-      <Timeline order={order} taken={order.size} scale={0.9}/>
+      <p class="example">"The order is {describe(order)}."</p>
       <button on.click={watch(order)}><Icon name={icons.play}/>"Watch it"</button>
     </div>
-    <p class="example muted">"The order is {describe(order)}."</p>
   }
 }
 

@@ -1,4 +1,4 @@
-import test_tabs { css, wait }
+import test_tabs { BrowserTab, css, wait }
 import ./player { add_waits, open_repair, order_in, scarf_in, shown }
 
 with test_tabs
@@ -46,6 +46,27 @@ test "a reliable repair can be made perfect, and the best result is kept" {
   tab.click("Next scarf")
   expect shown(tab, "h2") == "3. On a Roll"
   expect shown(tab, "[data-standing=perfect]") == "2"
+}
+
+test "on a phone, the largest scarf fits, and each result is scrolled into view" {
+  set_time_limit(120s)
+  tab = open_repair(8)
+  tab.resize(360, 700)
+  tab.click("Check every order")
+  expect not tab.overflows_horizontally(css("html"))
+  expect is_on_screen(tab, ".verdict h4")
+  tab.click("Watch it")
+  expect is_on_screen(tab, ".parlor")
+  add_waits(tab, "A4<B1 B4<A5 A8<B5")
+  tab.click("Check every order")
+  tab.click("On to the basket")
+  expect is_on_screen(tab, "h2")
+  expect not tab.overflows_horizontally(css("html"))
+}
+
+fn is_on_screen(tab: BrowserTab, selector: Str) -> Bool {
+  wait(1s)
+  0.0 <= tab.bounding_box(css(selector)).y < 650.0
 }
 
 test "watching an order stops when the player takes over" {

@@ -1,4 +1,4 @@
-.editor { display: grid; flex: 3 1 18rem; grid-template-columns: 1fr 5rem 1fr; align-items: start }
+.editor { display: grid; flex: 1 1 18rem; grid-template-columns: 1fr 5rem 1fr; align-items: start }
 
 /* The threads are drawn at 16 units to the rem, with a step every 2.25rem. */
 .steps { display: grid; grid-auto-rows: 2rem; grid-template-rows: 1.5rem; gap: 0.25rem }
@@ -26,9 +26,9 @@ h4 { color: var(--knitter); font-size: 1rem }
 .cord { fill: none; stroke: var(--knitter); stroke-width: 2.5 }
 .pause { stroke: var(--on-knitter); stroke-width: 2.2 }
 
-.waits { display: grid; margin: 0; padding: 0; list-style: none }
+.waits { display: grid; gap: 0.25rem; margin: 0; padding: 0; list-style: none }
 .waits li { display: flex; align-items: center; gap: 0.5rem; margin: 0; color: var(--knitter) }
-.waits span { flex: 1; color: var(--foreground) }
+.waits span { flex: 1; color: var(--foreground); line-height: 1.25 }
 
 /* There's room for two lines, so that the steps don't move between the two picks. */
 @media (max-width: 40rem) {
