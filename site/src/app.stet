@@ -1,9 +1,14 @@
+import icons { Icon }
 import site
+import widgets/dialog
+import widgets/shortcuts
 import widgets/toasts
 import widgets/tooltips
+import ./state/commands
 import ./state/game
 import ./views/controls { Controls }
 import ./views/desk { Desk }
+import ./views/help { Help }
 import ./views/parlor { Parlor }
 import ./views/picker { Picker }
 import ./views/scarf { Scarf, Stitches }
@@ -11,14 +16,13 @@ import ./views/scarf { Scarf, Stitches }
 const config = site.Config { base: "./" }
 
 view Page() {
-  <div class="page">
-    <header class="masthead">
-      <hgroup>
-        <h1>"Two Knitters, One Counter"</h1>
-        <p>"Their scarf keeps coming out wrong. Find out why, and mend it."</p>
-      </hgroup>
-      <Picker/>
-    </header>
+  var listener = shortcuts.Listener()
+
+  <div
+    class="page"
+    on.keydown={if @listener.press(event, commands.commands) is some(id) { commands.run(id) }}
+  >
+    <Masthead/>
     <main>
       <div class="play">
         <Brief/>
@@ -29,10 +33,30 @@ view Page() {
       </div>
       <Desk/>
     </main>
+    if commands.is_help_open { <Help/> }
+    <dialog.ConfirmDialog/>
     <toasts.ToastList/>
     <tooltips.Tooltips/>
     <Stitches/>
   </div>
+}
+
+view Masthead() {
+  <header class="masthead">
+    <hgroup>
+      <h1>"Two Knitters, One Counter"</h1>
+      <p>"Their scarf keeps coming out wrong. Find out why, and mend it."</p>
+    </hgroup>
+    <Picker/>
+    <div>
+      <button class="ghost" on.click={commands.run(:help)}>
+        <Icon name={icons.book_open}/>"How to play"
+      </button>
+      <button class="ghost" on.click={commands.start_over()}>
+        <Icon name={icons.scissors}/>"Start over"
+      </button>
+    </div>
+  </header>
 }
 
 view Brief() {

@@ -59,3 +59,7 @@ pub fn change(update: fn(edit Progress)) {
   key = @number
   @saved.change(it => it.puzzles[key] = copy changed)
 }
+
+pub fn forget(puzzle_number: Int) {
+  @saved.change(it => it.puzzles.retain((other, _) => other != puzzle_number))
+}

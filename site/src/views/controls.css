@@ -2,6 +2,7 @@
 .movers { display: grid; grid-template-columns: 1fr 1fr; gap: 0.75rem }
 
 .mover {
+  position: relative;
   display: grid;
   gap: 0;
   height: auto;
@@ -12,6 +13,15 @@
   color: var(--on-knitter);
   font-size: 1.05rem;
   touch-action: manipulation;
+}
+
+.mover kbd {
+  position: absolute;
+  right: 0.8rem;
+  border: 1px solid;
+  background: none;
+  box-shadow: none;
+  color: inherit;
 }
 
 .mover small { color: inherit; font-weight: 400 }

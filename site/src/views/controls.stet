@@ -41,6 +41,7 @@ view MoveButton(knitter: Knitter) {
     on.click={trial.move(knitter)}
   >
     <b>"Move {knitter.title}"</b>
+    <kbd class="wide-only">{knitter.initial}</kbd>
     <small>
       if @steps_left == 0 {
         "finished"

@@ -1,0 +1,77 @@
+import test_tabs { css, open_tab }
+import ./views/player { add_waits, open_repair, order_in, play, scarf_in, shown }
+
+with test_tabs
+
+test "a trial can be played from the keyboard, and extra presses do nothing" {
+  tab = open_tab("/")
+  for key in "uabnbaaaaaauurabbbbb".chars { tab.press("{key}") }
+  expect order_in(tab, "#trial") == "Order: Basil 1, Alba 1–4, Basil 2–4"
+  expect scarf_in(tab, ".observed") == "A4 B4 4"
+}
+
+test "the keyboard can't move a knitter past a waiting point" {
+  tab = open_repair(1)
+  add_waits(tab, "A2<B1")
+  for key in "babab".chars { tab.press("{key}") }
+  expect order_in(tab, "#trial") == "Order: Alba 1–2, Basil 1"
+}
+
+test "Escape drops a half-made waiting point" {
+  tab = open_repair(1)
+  tab.click("Alba's step 1 (Read)")
+  tab.press("escape")
+  expect shown(tab, ".instruction").starts_with("Pick a step")
+}
+
+test "nobody moves while the help is open" {
+  tab = open_tab("/")
+  tab.click("How to play")
+  tab.press("a")
+  tab.click("Close")
+  tab.press("b")
+  expect order_in(tab, "#trial") == "Order: Basil 1"
+}
+
+test "starting over asks first, and forgets only the open scarf" {
+  open_repair(2).close()
+  tab = open_repair(1)
+  tab.click("Start over")
+  tab.click("Cancel")
+  expect shown(tab, "[data-standing=deduced]") == "1 2"
+  play(tab, "AAAABBBB")
+  tab.click("Start over")
+  tab.click("Unravel it")
+  expect shown(tab, "[data-standing=deduced]") == "2"
+  expect shown(tab, ".theory-status") == "8 steps still to mark."
+  expect order_in(tab, "#trial") == "Order: nobody has moved"
+}
+
+test "starting over clears a trial that was played while the routines were secret" {
+  tab = open_tab("/")
+  play(tab, "AAAABBBB")
+  tab.click("Start over")
+  tab.click("Unravel it")
+  expect order_in(tab, "#trial") == "Order: nobody has moved"
+}
+
+test "saved progress that doesn't fit its puzzle is set aside" {
+  (sound, damaged) = each(
+    (`"until":3`, `"until":9`),
+    (`"trials":[]`, `"trials":[["alba"]]`),
+    (`"look",`, ""),
+    (`{`, "["),
+  )
+  tab = open_repair(1)
+  add_waits(tab, "A4<B1")
+  saved = tab.stored(:local, "two-knitters") else panic("nothing was saved")
+  tab.store(:local, "two-knitters", saved.replace(sound, damaged))
+  tab.reload()
+  expect shown(tab, ".theory-status") == "8 steps still to mark."
+}
+
+test "random play never breaks the page" {
+  set_time_limit(120s)
+  tab = if each(true, false) { open_tab("/") } else { open_repair(1) }
+  tab.run_random_steps(150)
+}

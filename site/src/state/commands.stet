@@ -1,0 +1,50 @@
+// What the keyboard and the buttons at the top of the page can do.
+import widgets/dialog
+import widgets/shortcuts { Command }
+import ./game
+import ./repair
+import ./trial
+
+pub type Action = move_alba | move_basil | undo | redo | new_trial | cancel_pick | help
+
+pub const commands: List<Command<Action>> = [
+  Command { id: :move_alba, label: "Move Alba", keys: "a" },
+  Command { id: :move_basil, label: "Move Basil", keys: "b" },
+  Command { id: :undo, label: "Undo a step", keys: "u" },
+  Command { id: :redo, label: "Redo a step", keys: "r" },
+  Command { id: :new_trial, label: "New trial", keys: "n" },
+  Command { id: :cancel_pick, label: "Drop a half-made wait", keys: "escape" },
+  Command { id: :help, label: "How to play", keys: "?" },
+]
+
+pub var is_help_open = false
+
+pub fn close_help() { @is_help_open = false }
+
+pub fn run(chosen: Action) {
+  match chosen {
+    :move_alba => trial.move(:alba)
+    :move_basil => trial.move(:basil)
+    :undo => trial.undo()
+    :redo => trial.redo()
+    :new_trial => trial.restart()
+    :cancel_pick => repair.cancel_pick()
+    :help => @is_help_open = true
+  }
+}
+
+pub action start_over() {
+  skip if running
+
+  // Back can change the puzzle while the question is open, so this holds on to the one it names.
+  number = game.number
+  is_sure = await dialog.confirm(
+    "Unravel scarf {number}?",
+    detail: "Its notebook, theory, waiting points and result will be forgotten.",
+    accept: "Unravel it",
+    is_destructive: true,
+  )
+  if not is_sure { return }
+  game.forget(number)
+  trial.restart()
+}

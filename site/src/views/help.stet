@@ -1,0 +1,44 @@
+// The rules of the game, in a dialog.
+import icons { Icon }
+import widgets/dialog
+import widgets/shortcuts
+import ../rules/knitters { Step }
+import ../state/commands
+import ./step_icon { StepIcon }
+
+pub view Help() {
+  <dialog.Dialog aria-label="How to play" class="help" on.close={commands.close_help()}>
+    <div class="title">
+      <h2>"How to play"</h2>
+      <button class="ghost icon" aria-label="Close" on.click={commands.close_help()}>
+        <Icon name={icons.x}/>
+      </button>
+    </div>
+    <p>
+      "Alba and Basil share a ball of yarn and a row counter. Each keeps one number in mind, which "
+      "is 0 to begin with, and follows a secret routine made of four kinds of step."
+    </p>
+    <ul>
+      for step in Step.all {
+        <li><StepIcon step={step}/>" " <b>{step.title}</b> " {step.meaning}."</li>
+      }
+    </ul>
+    <h3>"Work out the routines"</h3>
+    <p>
+      "You choose who takes their next step, and see the stripes and the count only at the end. "
+      "Every trial starts from the same count. Each routine works if it's left alone, so you'll "
+      "learn most by interrupting. Try the same trial twice, with the interruption one step later."
+    </p>
+    <h3>"Mend the scarf"</h3>
+    <p>
+      "A waiting point holds one knitter before a step until the other has finished one of theirs. "
+      "The scarf is reliable when every order that's left matches the pattern, and the two can "
+      "never both be waiting. For the rosette, forbid no order that would have come out right."
+    </p>
+    <p class="muted">
+      "Programmers meet the same troubles, and call them race conditions and deadlocks."
+    </p>
+    <h3>"Keys"</h3>
+    <shortcuts.Sheet commands={commands.commands}/>
+  </dialog.Dialog>
+}
