@@ -10,7 +10,7 @@
   border-bottom: 2px dashed var(--seam);
 }
 
-.masthead hgroup { margin-right: auto }
+.masthead hgroup { flex: 1 1 19rem }
 h1 { font-size: clamp(1.25rem, 4vw, 1.7rem) }
 
 main { display: grid; grid-template-columns: minmax(0, 1fr); gap: 1.25rem; align-items: start }

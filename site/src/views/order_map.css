@@ -1,4 +1,4 @@
-.map { flex: 4 1 11rem; max-width: 15rem; margin: 0 auto }
+.map { flex: 4 1 9rem; max-width: 15rem; margin: 0 auto }
 .map > svg { display: block; width: 100%; max-height: 16rem }
 figcaption { margin-top: 0.2rem; font-size: 0.75rem; line-height: 1.3; text-align: center }
 

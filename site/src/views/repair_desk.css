@@ -2,3 +2,4 @@
 
 footer { display: flex; align-items: center; justify-content: space-between; gap: 0.75rem }
 footer button { flex: none }
+#verdict { scroll-margin: 2rem }

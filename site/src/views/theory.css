@@ -30,7 +30,7 @@ label {
 label:hover { background: color-mix(in srgb, var(--knitter) 20%, var(--sheet)) }
 label:has(:focus-visible) { outline: 2px solid var(--foreground); outline-offset: 1px }
 label.known:not(.chosen) { background: none; opacity: 0.35 }
-label.chosen { background: var(--knitter); color: var(--on-knitter); font-weight: 600 }
+label.chosen { background: var(--knitter); color: var(--on-knitter) }
 
 /* The radio button is invisible, and covers its label. */
 input { position: absolute; inset: 0; width: 100%; height: 100%; margin: 0; opacity: 0 }

@@ -5,7 +5,7 @@ import ../state/game
 import ./step_icon { StepIcon }
 
 const label_width = 18
-const spacing = 30
+const spacing = 26
 
 // The beads after the first `taken` are drawn as still to come.
 pub view Timeline(order: Order, taken: Size, scale: F64 = 1.0) {

@@ -1,4 +1,4 @@
-.editor { display: grid; flex: 1 1 18rem; grid-template-columns: 1fr 5rem 1fr; align-items: start }
+.editor { display: grid; flex: 1 1 17rem; grid-template-columns: 1fr 5rem 1fr; align-items: start }
 
 /* The threads are drawn at 16 units to the rem, with a step every 2.25rem. */
 .steps { display: grid; grid-auto-rows: 2rem; grid-template-rows: 1.5rem; gap: 0.25rem }
