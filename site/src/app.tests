@@ -10,6 +10,13 @@ test "a trial can be played from the keyboard, and extra presses do nothing" {
   expect scarf_in(tab, ".observed") == "A4 B4 4"
 }
 
+test "the keys still work after a step has been marked" {
+  tab = open_tab("/")
+  tab.click("Alba 1: Read")
+  tab.press("b")
+  expect order_in(tab, "#trial") == "Order: Basil 1"
+}
+
 test "the keyboard can't move a knitter past a waiting point" {
   tab = open_repair(1)
   add_waits(tab, "A2<B1")

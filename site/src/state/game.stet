@@ -2,7 +2,7 @@
 import json { Json }
 import router
 import storage
-import ../rules/pattern_book { PuzzleNumber, puzzle_numbered }
+import ../rules/pattern_book { PuzzleNumber, handmade, last_number, puzzle_numbered }
 import ../rules/progress { Progress }
 import ../rules/trials { Setup }
 import ../rules/waits { Wait }
@@ -50,6 +50,16 @@ pub fn progress_on(puzzle_number: Int, its_setup: Setup) -> Progress {
   }
 
   Progress(its_setup)
+}
+
+// The next puzzle from the basket that hasn't been mended, so that a player can carry on there.
+pub fn next_from_basket() -> Int {
+  for candidate in (max(@number, handmade.size) + 1)..=last_number {
+    standing = @saved.value.puzzles.get(candidate)?.standing else :unsolved
+    if standing is :unsolved | :deduced { return candidate }
+  }
+
+  handmade.size + 1
 }
 
 // Changes the progress on the open puzzle, and saves it.

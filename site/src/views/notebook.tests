@@ -1,5 +1,6 @@
 import test_tabs { css, open_tab }
-import ./player { order_in, play, scarf_in, shown }
+import ../rules/pattern_book { puzzle_numbered }
+import ./player { add_wait, open_repair, order_in, play, scarf_in, shown }
 
 with test_tabs
 
@@ -32,6 +33,16 @@ test "each scarf has its own notebook, and a half-played trial is left behind" {
 test "the basket always has another scarf" {
   tab = open_tab("/")
   tab.click("Another from the basket")
+  tab.click("Another from the basket")
+  expect shown(tab, "h2") == "10. From the Basket"
+}
+
+test "the basket passes over a scarf that has been mended" {
+  tab = open_repair(9)
+  for wait in puzzle_numbered(9).proposed_repair() { add_wait(tab, wait) }
+  tab.click("Check every order")
+  expect shown(tab, ".verdict h4") == "A perfect repair!"
+  tab.click("Scarf 1")
   tab.click("Another from the basket")
   expect shown(tab, "h2") == "10. From the Basket"
 }

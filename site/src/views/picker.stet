@@ -1,6 +1,6 @@
 // Links to the handmade puzzles, and to the next one from the basket.
 import icons { Icon }
-import ../rules/pattern_book { handmade, number_after }
+import ../rules/pattern_book { handmade }
 import ../state/game
 
 pub view Picker() {
@@ -20,7 +20,7 @@ pub view Picker() {
       </a>
     }
     <a
-      href="?scarf={number_after(max(game.number, handmade.size))}"
+      href="?scarf={game.next_from_basket()}"
       class.current={@is_from_basket}
       aria-label="Another from the basket"
       data-tip="Another from the basket"

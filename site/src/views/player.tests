@@ -2,6 +2,7 @@
 import test_tabs { BrowserTab, css, open_tab }
 import ../rules/knitters { routine }
 import ../rules/shorthand { waits_of }
+import ../rules/waits { Wait }
 
 // Moves the knitters in an order such as "ABBA".
 pub fn play(tab: BrowserTab, order: Str) {
@@ -29,10 +30,12 @@ pub fn open_repair(number: Int) -> BrowserTab {
 
 // Adds waiting points such as "A3<B1 A4<B3", where Alba's third step comes before Basil's first.
 pub fn add_waits(tab: BrowserTab, waits: Str) {
-  for wait in waits_of(waits) {
-    tab.click(css(".steps.by-{wait.waiter.name} button:nth-of-type({wait.step + 1})"))
-    tab.click(css(".steps.invited button:nth-of-type({wait.until + 1})"))
-  }
+  for wait in waits_of(waits) { add_wait(tab, wait) }
+}
+
+pub fn add_wait(tab: BrowserTab, wait: Wait) {
+  tab.click(css(".steps.by-{wait.waiter.name} button:nth-of-type({wait.step + 1})"))
+  tab.click(css(".steps.invited button:nth-of-type({wait.until + 1})"))
 }
 
 // The order that a timeline inside an element shows, in words.
