@@ -1,9 +1,9 @@
 // The puzzles, by number. The first few are written by hand, and the rest come from their numbers.
 import random
-import ./knitters { Knitter, Pair, routine }
+import ./knitters { Knitter, Pair, Step, routine }
 import ./orders { interleavings }
 import ./puzzles { Puzzle }
-import ./trials { Count, Setup }
+import ./trials { Count, Setup, turns_of }
 
 pub const last_number = 9999
 
@@ -67,6 +67,10 @@ const habits: List<Text> = [
   "RAKWRAKW", "RAKWRAWK", "RAWKRAKW", "RAWKRAWK", "RAWRKAKW", "RAWRKAWK",
 ]
 
+// Every way to give each knitter one row or two.
+const patterns: List<List<Knitter>> =
+  interleavings(1, 1) + interleavings(1, 2) + interleavings(2, 1) + interleavings(2, 2)
+
 fn setup(start: Count, alba: Str, basil: Str) -> Setup {
   Setup { start, routines: Pair { alba: routine(alba), basil: routine(basil) } }
 }
@@ -77,23 +81,38 @@ pub fn number_after(number: Int) -> Int { number % last_number + 1 }
 pub fn puzzle_numbered(number: PuzzleNumber) -> Puzzle {
   if handmade.get(number - 1) is some(puzzle) { return puzzle }
 
+  // The pattern is drawn only once, or those that are easiest to satisfy would crowd out the rest.
   var dice = random.new(number)
+  pattern = patterns[dice.below(patterns.size)]
   loop {
-    puzzle = random_puzzle(edit dice)
+    puzzle = random_puzzle(pattern, edit dice)
     if puzzle.is_fair() { return puzzle }
   }
 }
 
-fn random_puzzle(edit dice: random.Rng) -> Puzzle {
-  alba = habits[dice.below(habits.size)]
-  basil = habits[dice.below(habits.size)]
-  patterns = interleavings(rows_in(alba), rows_in(basil))
+fn random_puzzle(pattern: [Knitter], edit dice: random.Rng) -> Puzzle {
+  alba = random_habit(:alba, pattern, edit dice)
+  basil = random_habit(:basil, pattern, edit dice)
   Puzzle {
     title: "From the Basket",
     story: "The knitters have picked up new habits, and nobody is dropping any hints.",
     setup: setup(dice.below(40), alba, basil),
-    pattern: patterns[dice.below(patterns.size)],
+    pattern,
   }
 }
 
-fn rows_in(habit: Str) -> Size { routine(habit).count(step => step == :knit) }
+// A habit that has the knitter's rows, and reads the counter for each time that they take over.
+fn random_habit(knitter: Knitter, pattern: [Knitter], edit dice: random.Rng) -> Text {
+  var stints = 0
+  for i, owner in pattern {
+    if owner == knitter and pattern.get(i + 1) != knitter { stints += 1 }
+  }
+
+  suitable = habits.filter(habit => {
+    times_in(habit, :knit) == turns_of(knitter, pattern) and times_in(habit, :look) >= stints
+  })
+
+  suitable[dice.below(suitable.size)]
+}
+
+fn times_in(habit: Str, step: Step) -> Int { routine(habit).count(other => other == step) }

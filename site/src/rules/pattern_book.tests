@@ -46,3 +46,13 @@ test "a puzzle from the basket goes wrong as it stands, and is the same every ti
   expect judge(puzzle.setup, puzzle.wanted(), []) is :spoiled(_)
   expect puzzle == puzzle_numbered(number)
 }
+
+test "every pattern has a fair puzzle, so the search for one can end" {
+  set_time_limit(120s)
+  pattern = patterns[each(0..patterns.size)]
+  var dice = random.new(1), tries = 1
+  while not random_puzzle(pattern, edit dice).is_fair() {
+    tries += 1
+    expect tries <= 20
+  }
+}
