@@ -16,3 +16,12 @@ test "the stripes and the counter stay hidden until the last step" {
   tab.click("Undo")
   expect shown(tab, ".counter text, .hanging-scarf .patch") == ""
 }
+
+test "the knitters' faces give nothing away before the end" {
+  (order, mood) = each(("AAAABBB", "pleased"), ("BAAAABB", "dismayed"))
+  tab = open_tab("/")
+  play(tab, order)
+  expect tab.count(css("[data-mood=busy]")) == 2
+  play(tab, "B")
+  expect tab.count(css("[data-mood={mood}]")) == 2
+}

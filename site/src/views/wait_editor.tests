@@ -58,3 +58,14 @@ test "a first pick isn't carried to a scarf that has fewer steps" {
   expect shown(tab, ".waits li") == ""
   expect shown(tab, ".instruction").starts_with("Before Basil's step 1")
 }
+
+test "waiting points don't reach the notebook's trials, and open trials aren't noted" {
+  tab = open_repair(1)
+  add_waits(tab, "A4<B1")
+  play(tab, "AAAABBBB")
+  tab.click("Work out the routines")
+  play(tab, "BBBBAAAA")
+  expect shown(tab, ".observed .patch") == "B4 A5"
+  tab.reload()
+  expect shown(tab, ".waits li") == "Basil's step 1 (Read) waits for Alba's step 4 (Write)."
+}
