@@ -86,3 +86,12 @@ test "watching an order stops when the player takes over" {
   wait(10s)
   expect order_in(tab, "#trial") == left_at
 }
+
+test "a verdict isn't carried to another scarf" {
+  open_repair(1).close()
+  tab = open_repair(3)
+  tab.click("Check every order")
+  expect tab.count(css(".verdict")) == 1
+  tab.click("Scarf 1")
+  expect tab.count(css(".verdict")) == 0
+}
