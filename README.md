@@ -39,13 +39,14 @@ These are proved of the functions in rules/, for every call that returns.
 - **A failed repair comes with a real example.** The waiting points allow that order, and it either
   misses the wanted scarf and count, or leaves both knitters waiting. (repairs.stet, waits.stet)
 - **A repair that passes can't go wrong.** Every allowed order knits the wanted scarf, and somebody
-  can always move until it's finished. If it's called perfect, it allows every order that would come
-  out right, and if it isn't, its example is such an order that it forbids. (repairs.stet)
+  can always move until it's finished, so long as each waiting point names steps that exist. If it's
+  called perfect, it allows every order that would come out right, and if it isn't, its example is
+  such an order that it forbids. (repairs.stet)
 
 ## What's only tested
 
-- What each kind of step does to the numbers, and which scarf a pattern asks for. The proofs about
-  theories and repairs take both as given. The judge is also compared with a separate, slow model.
+- Which stripes and count a run of steps produces, and which scarf a pattern asks for. The proofs
+  about theories and repairs take both as given. The judge is also compared with a slow model.
 - That no order is listed twice, which the tally of orders relies on.
 - That the handmade puzzles go wrong as they stand, have a perfect repair, and show up any one wrong
   step. A generated puzzle is checked for a perfect repair each time that it's made. That the search
