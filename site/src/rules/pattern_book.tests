@@ -39,12 +39,26 @@ test "a pattern that the routines can't knit isn't fair" {
   expect not puzzle.is_fair()
 }
 
-test "a puzzle from the basket goes wrong as it stands, and is the same every time" {
+// These numbers have been sent to friends, and have progress saved under them, so a row here must
+// never change. test/every_scarf.stet covers the rest.
+test "a number gives the puzzle that it always has, which goes wrong as it stands" {
   set_time_limit(120s)
-  number = each(9, 10, 11, 12, 13, 14, 100, 2027, last_number)
+  (number, start, alba, basil, pattern) = each(
+    (1, 3, "RAKW", "RAKW", "AB"),
+    (8, 28, "RAWKRAKW", "RAKWRAWK", "ABAB"),
+    (9, 29, "RAWKW", "RAWK", "AB"),
+    (10, 2, "RAKAWRK", "RAKAWK", "BBAA"),
+    (11, 17, "RAKW", "RAKWRAKW", "BAB"),
+    (12, 37, "RAWKRW", "RAWRKAKW", "BBA"),
+    (13, 5, "RWAWK", "RAWKRAKW", "BAB"),
+    (14, 37, "RAWKRAWK", "RAWRKAKW", "ABBA"),
+    (100, 21, "RAKW", "RAWRK", "AB"),
+    (2027, 29, "RAKAWK", "RAWRKW", "BAA"),
+    (9999, 13, "RAKWAWK", "RAKAWRK", "AABB"),
+  )
   puzzle = puzzle_numbered(number)
+  expect puzzle.setup == setup(start, alba, basil) and puzzle.pattern == order_of(pattern)
   expect judge(puzzle.setup, puzzle.wanted(), []) is :spoiled(_)
-  expect puzzle == puzzle_numbered(number)
 }
 
 test "every pattern has a fair puzzle, so the search for one can end" {
