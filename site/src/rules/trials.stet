@@ -32,6 +32,10 @@ pub fn Setup.has_finished(self, knitter: Knitter, order: [Knitter]) -> Bool {
 
 // Whether each knitter gets exactly one turn for each of their steps.
 pub fn Setup.is_complete(self, order: [Knitter]) -> Bool {
+  claim result
+    == (order.count_of(:alba) == @routines.alba.size
+      and order.count_of(:basil) == @routines.basil.size)
+
   turns_of(:alba, order) == @length(:alba) and turns_of(:basil, order) == @length(:basil)
 }
 
@@ -40,6 +44,9 @@ pub fn Setup.moves(self, order: [Knitter]) -> List<Move> {
   claim every knitter: Knitter {
     steps_by(knitter, result) == first_steps(@routines.of(knitter), order.count_of(knitter))
   }
+
+  claim result == moves_in(self, order)
+  claim if @is_complete(order) { result.map(move => move.knitter) == order }
 
   var moves = List<Move>()
   var turns = Pair<Size> { alba: 0, basil: 0 }
@@ -65,6 +72,48 @@ spec fn steps_by(knitter: Knitter, moves: [Move]) -> [Step] {
 
 spec fn first_steps(routine: [Step], count: Int) -> [Step] { routine[..min(count, routine.size)] }
 
+// Each turn goes to the first step that its knitter hasn't taken yet.
+spec fn moves_in(setup: Setup, order: [Knitter]) -> [Move] {
+  knitter = order.last() else return []
+  earlier = order[..order.size - 1]
+  step =
+    setup.routines.of(knitter).get(earlier.count_of(knitter)) else return moves_in(setup, earlier)
+  moves_in(setup, earlier) + [Move { knitter, step }]
+}
+
+// These three say what the steps mean, by tracing each number back to where it came from.
+
+// The counter holds the starting count, or else what the latest writer had in mind.
+spec fn count_after(start: Int, moves: [Move]) -> Int {
+  last = moves.last() else return start
+  earlier = moves[..moves.size - 1]
+  if last.step == :write {
+    in_mind(last.knitter, start, earlier)
+  } else {
+    count_after(start, earlier)
+  }
+}
+
+// A knitter has in mind what they last read, or else 0, plus one for each time they've added since.
+spec fn in_mind(knitter: Knitter, start: Int, moves: [Move]) -> Int {
+  last = moves.last() else return 0
+  earlier = moves[..moves.size - 1]
+  if last == Move { knitter, step: :look } { return count_after(start, earlier) }
+  in_mind(knitter, start, earlier) + if last == Move { knitter, step: :add } { 1 } else { 0 }
+}
+
+// Each knit adds one stripe at the end, with the number that its knitter had in mind.
+spec fn stripes_after(start: Int, moves: [Move]) -> [(Knitter, Int)] {
+  last = moves.last() else return []
+  earlier = moves[..moves.size - 1]
+  if last.step != :knit { return stripes_after(start, earlier) }
+  stripes_after(start, earlier) + [(last.knitter, in_mind(last.knitter, start, earlier))]
+}
+
+spec fn as_pairs(stripes: [Stripe]) -> [(Knitter, Int)] {
+  stripes.map(stripe => (stripe.knitter, Int(stripe.row)))
+}
+
 fn Room.perform(edit self, move: Move) {
   // A knitter can't change what the other remembers, or what has been knitted already.
   claim @remembered.of(move.knitter.other()) == (old @remembered).of(move.knitter.other())
@@ -83,13 +132,45 @@ fn Room.perform(edit self, move: Move) {
 pub fn Setup.room_after(self, order: [Knitter]) -> Room {
   claim if @moves(order).all(move => move.step != :write) { result.counter == @start }
   claim result.stripes.size == @moves(order).count(move => move.step == :knit)
+  claim result.counter == count_after(@start, moves_in(self, order))
+  claim as_pairs(result.stripes) == stripes_after(@start, moves_in(self, order))
+  claim every knitter: Knitter {
+    result.remembered.of(knitter) == in_mind(knitter, @start, moves_in(self, order))
+  }
 
   var room = Room { counter: @start, remembered: Pair { alba: 0, basil: 0 }, stripes: [] }
-  for move in @moves(order) { room.perform(move) }
+  moves = @moves(order)
+  for taken, move in moves {
+    invariant room.counter == count_after(@start, moves[..taken])
+    invariant as_pairs(room.stripes) == stripes_after(@start, moves[..taken])
+    invariant every knitter: Knitter {
+      room.remembered.of(knitter) == in_mind(knitter, @start, moves[..taken])
+    }
+
+    room.perform(move)
+  }
+
   room
 }
 
 pub fn Setup.outcome(self, order: [Knitter]) -> Outcome {
+  claim result.count == count_after(@start, moves_in(self, order))
+  claim as_pairs(result.stripes) == stripes_after(@start, moves_in(self, order))
+
+  // No number comes from nowhere, such as an earlier trial.
+  spec highest = @start + @moves(order).count(move => move.step == :add)
+  claim result.count <= highest and result.stripes.all(stripe => stripe.row <= highest)
+
+  proof numbers_are_bounded(@start, @moves(order))
   room = @room_after(order)
   Outcome { stripes: room.stripes, count: room.counter }
+}
+
+proof fn numbers_are_bounded(start: Count, moves: [Move]) {
+  spec highest = start + moves.count(move => move.step == :add)
+  claim count_after(start, moves) <= highest
+  claim every knitter: Knitter { in_mind(knitter, start, moves) <= highest }
+  claim stripes_after(start, moves).all(stripe => stripe.1 <= highest)
+
+  if moves.size > 0 { numbers_are_bounded(start, moves[..moves.size - 1]) }
 }
