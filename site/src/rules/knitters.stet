@@ -9,6 +9,8 @@ pub table Knitter | title: Str | initial: Str {
 pub Knitter is Json
 
 pub fn Knitter.other(self) -> Knitter {
+  claim result != self
+
   if self == :alba { :basil } else { :alba }
 }
 

@@ -9,6 +9,8 @@ pub fn interleavings(alba_turns: Size, basil_turns: Size) -> List<Order> {
       == (order.count_of(:alba) == alba_turns and order.count_of(:basil) == basil_turns)
   }
 
+  claim result.all_distinct(order => order)
+
   if alba_turns == 0 and basil_turns == 0 { return [[]] }
   var orders = List<Order>()
   if alba_turns > 0 {
@@ -27,11 +29,14 @@ fn led_by(first: Knitter, rests: [Order]) -> List<Order> {
     result.has(order) == (order.size > 0 and order[0] == first and rests.has(order[1..]))
   }
 
+  claim if rests.all_distinct(rest => rest) { result.all_distinct(order => order) }
+
   rests.map(rest => [first] + rest)
 }
 
 pub fn all_orders(setup: Setup) -> List<Order> {
   claim every order: Order { result.has(order) == setup.is_complete(order) }
+  claim result.all_distinct(order => order)
 
   interleavings(setup.length(:alba), setup.length(:basil))
 }

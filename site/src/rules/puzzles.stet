@@ -10,6 +10,10 @@ pub data Puzzle { title: Text, story: Text, setup: Setup, pattern: List<Knitter>
 
 // The rows carry on from the starting count with no gap or repeat, and all of them are counted.
 pub fn Puzzle.wanted(self) -> Outcome {
+  claim result.stripes.map(stripe => stripe.knitter) == @pattern
+  claim every i, stripe in result.stripes { stripe.row == @setup.start + i + 1 }
+  claim result.count == @setup.start + result.stripes.size
+
   start = @setup.start
   Outcome {
     stripes: List.filled_by(@pattern.size, i => Stripe {

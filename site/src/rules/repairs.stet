@@ -13,6 +13,8 @@ pub type Verdict =
 pub fn judge(setup: Setup, wanted: Outcome, waits: [Wait]) -> Verdict {
   claim match result {
     :stuck(order) => is_dead_end(order, setup, waits)
+      and not can_move(:alba, order, setup, waits)
+      and not can_move(:basil, order, setup, waits)
     :spoiled(order) =>
       setup.is_complete(order) and obeys(order, waits) and setup.outcome(order) != wanted
     :reliable(order) =>

@@ -1,5 +1,5 @@
 // The player's theory of the two routines, and how it's compared with the truth.
-import ./knitters { Knitter, Pair, Routine, Step }
+import ./knitters { Knitter, Pair, Routine, Step, max_steps }
 import ./orders { all_orders, simplest }
 import ./trials { Order, Setup }
 
@@ -15,6 +15,16 @@ pub fn blank_theory(truth: Setup) -> Theory {
 
 // The setup that a theory describes, or none while it still has blanks.
 pub fn supposed_setup(theory: Theory, truth: Setup) -> Setup? {
+  claim if result is some(setup) {
+    setup.start == truth.start
+      and theory.alba == setup.routines.alba.map(step => some(step))
+      and theory.basil == setup.routines.basil.map(step => some(step))
+  }
+
+  claim if theory.alba.size <= max_steps and theory.basil.size <= max_steps {
+    (result is none) == (theory.alba.has(none) or theory.basil.has(none))
+  }
+
   Setup {
     start: truth.start,
     routines: Pair { alba: try filled_in(theory.alba), basil: try filled_in(theory.basil) },

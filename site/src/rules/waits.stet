@@ -1,7 +1,7 @@
 // Waiting points, and the orders that they leave possible.
 import json { Json }
 import ./knitters { Knitter, Pair }
-import ./trials { Setup, turns_of }
+import ./trials { Order, Setup, turns_of }
 
 // `waiter` doesn't take their step `step` until the other knitter has finished their step `until`.
 // Both are counted from 0.
@@ -51,6 +51,15 @@ pub fn obeys(order: [Knitter], waits: [Wait]) -> Bool {
 
 // Whether a knitter may have the next turn.
 pub fn can_move(knitter: Knitter, order: [Knitter], setup: Setup, waits: [Wait]) -> Bool {
+  // The player can play just those orders that the judge tries.
+  claim if obeys(order, waits) {
+    every next: Order {
+      if next == order + [knitter] {
+        result == (next.count_of(knitter) <= setup.length(knitter) and obeys(next, waits))
+      }
+    }
+  }
+
   not setup.has_finished(knitter, order) and not is_waiting(knitter, position_after(order), waits)
 }
 
