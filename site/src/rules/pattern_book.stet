@@ -2,7 +2,7 @@
 import random
 import ./knitters { Knitter, Pair, Step, routine }
 import ./orders { interleavings }
-import ./puzzles { Puzzle }
+import ./puzzles { Puzzle, goes_wrong, has_perfect_repair }
 import ./trials { Count, Setup, turns_of }
 
 pub const last_number = 9999
@@ -79,6 +79,9 @@ pub fn number_after(number: Int) -> Int { number % last_number + 1 }
 
 // A number always gives the same puzzle, so that it can be saved, or sent to a friend.
 pub fn puzzle_numbered(number: PuzzleNumber) -> Puzzle {
+  // The tests try `is_fair` on each of the handmade ones.
+  claim if number > handmade.size { goes_wrong(result) and has_perfect_repair(result) }
+
   if handmade.get(number - 1) is some(puzzle) { return puzzle }
 
   // The pattern is drawn only once, or those that are easiest to satisfy would crowd out the rest.

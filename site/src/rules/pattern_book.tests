@@ -34,6 +34,12 @@ test "in a handmade puzzle, some trial shows up any one wrong step" {
   }
 }
 
+test "a scarf that can't go wrong isn't fair, though it needs no waiting at all" {
+  puzzle = Puzzle { ..handmade[0], setup: setup(3, "RAKW", "R"), pattern: [:alba] }
+  expect judge(puzzle.setup, puzzle.wanted(), []) == :perfect
+  expect not puzzle.is_fair()
+}
+
 test "a pattern that the routines can't knit isn't fair" {
   puzzle = Puzzle { ..handmade[2], pattern: [:alba, :basil, :alba] }
   expect not puzzle.is_fair()

@@ -3,7 +3,7 @@ import ./knitters { Knitter }
 import ./orders { all_orders }
 import ./repairs { judge }
 import ./trials { Order, Outcome, Setup, Stripe }
-import ./waits { Wait, obeys, with_wait }
+import ./waits { Wait, can_be_entered, obeys, with_wait }
 
 // `pattern` says who is meant to knit each row.
 pub data Puzzle { title: Text, story: Text, setup: Setup, pattern: List<Knitter> }
@@ -24,18 +24,48 @@ pub fn Puzzle.wanted(self) -> Outcome {
   }
 }
 
-// Whether a perfect repair is known. The page offers no puzzle without one.
-pub fn Puzzle.is_fair(self) -> Bool { judge(@setup, @wanted(), @proposed_repair()) == :perfect }
+// Whether there's something to mend, and a perfect repair is known. The page offers no other
+// puzzle.
+pub fn Puzzle.is_fair(self) -> Bool {
+  claim if result { goes_wrong(self) and has_perfect_repair(self) }
+
+  is_spoiled = Knitter.all.any(first => @setup.outcome(@back_to_back(first)) != @wanted())
+  is_spoiled and judge(@setup, @wanted(), @proposed_repair()) == :perfect
+}
+
+pub spec fn goes_wrong(puzzle: Puzzle) -> Bool {
+  any order: Order {
+    puzzle.setup.is_complete(order) and puzzle.setup.outcome(order) != puzzle.wanted()
+  }
+}
+
+pub spec fn has_perfect_repair(puzzle: Puzzle) -> Bool {
+  any waits: List<Wait> {
+    can_be_entered(waits, puzzle.setup) and judge(puzzle.setup, puzzle.wanted(), waits) == :perfect
+  }
+}
+
+// The order in which one knitter finishes before the other begins.
+fn Puzzle.back_to_back(self, first: Knitter) -> Order {
+  claim @setup.is_complete(result)
+
+  List.filled(@setup.length(first), first)
+    + List.filled(@setup.length(first.other()), first.other())
+}
 
 // Makes each step wait for as long as all the good orders do. That may still let a bad order
 // through, so `judge` has the last word.
 pub fn Puzzle.proposed_repair(self) -> List<Wait> {
+  claim can_be_entered(result, @setup)
+
   wanted = @wanted()
   good_orders = all_orders(@setup).filter(order => @setup.outcome(order) == wanted)
-  Knitter.all.flat_map(waiter => waits_obeyed_by(good_orders, waiter, @setup))
+  waits_obeyed_by(good_orders, :alba, @setup) + waits_obeyed_by(good_orders, :basil, @setup)
 }
 
 fn waits_obeyed_by(orders: [Order], waiter: Knitter, setup: Setup) -> List<Wait> {
+  claim can_be_entered(result, setup) and result.all(wait => wait.waiter == waiter)
+
   var waits = List<Wait>()
 
   // An earlier step's waiting point holds back the later steps too, so `until` only ever rises.

@@ -13,6 +13,23 @@ pub fn Wait.fits(self, setup: Setup) -> Bool {
   @step < setup.length(@waiter) and @until < setup.length(@waiter.other())
 }
 
+// Whether a player could have entered these: each names steps that exist, and no step has two.
+pub fn can_be_entered(waits: [Wait], setup: Setup) -> Bool {
+  claim result == every i, wait in waits {
+    wait.step < setup.routines.of(wait.waiter).size
+      and wait.until < setup.routines.of(wait.waiter.other()).size
+      and every earlier in waits[..i] { earlier.waiter != wait.waiter or earlier.step != wait.step }
+  }
+
+  for i, wait in waits {
+    if not wait.fits(setup) or waits[..i].any(earlier => earlier.shares_step(wait)) { return false }
+  }
+
+  true
+}
+
+fn Wait.shares_step(self, other: Wait) -> Bool { @waiter == other.waiter and @step == other.step }
+
 // How many steps each knitter has finished.
 pub type Position = Pair<Size>
 
@@ -65,5 +82,18 @@ pub fn can_move(knitter: Knitter, order: [Knitter], setup: Setup, waits: [Wait])
 
 // Adds a waiting point, in place of any other at the same step.
 pub fn with_wait(waits: [Wait], added: Wait) -> List<Wait> {
-  waits.filter(wait => wait.waiter != added.waiter or wait.step != added.step) + [added]
+  claim every wait: Wait {
+    result.has(wait)
+      == if (wait.waiter, wait.step) == (added.waiter, added.step) {
+        wait == added
+      } else {
+        waits.has(wait)
+      }
+  }
+
+  claim every setup: Setup {
+    if can_be_entered(waits, setup) and added.fits(setup) { can_be_entered(result, setup) }
+  }
+
+  waits.filter(wait => not wait.shares_step(added)) + [added]
 }

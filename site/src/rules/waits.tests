@@ -1,4 +1,4 @@
-import ./shorthand { order_of, waits_of }
+import ./shorthand { order_of, setup_of, waits_of }
 
 test "a knitter waits until the other has finished the named step, and no longer" {
   waits = waits_of("A2<B2")
@@ -8,4 +8,10 @@ test "a knitter waits until the other has finished the named step, and no longer
 
 test "a step has only one waiting point" {
   expect with_wait(waits_of("A4<B1 B2<A1"), waits_of("A3<B1")[0]) == waits_of("B2<A1 A3<B1")
+}
+
+test "a player can't enter a step that doesn't exist, or two waiting points at one step" {
+  setup = setup_of(3, "RAKW", "RAKWRW")
+  expect can_be_entered(waits_of("A4<B6 A4<B1 B6<A1"), setup)
+  expect not can_be_entered(waits_of(each("A5<B1", "B1<A5", "A4<B1 B2<A1 A2<B1")), setup)
 }
