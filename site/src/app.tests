@@ -63,9 +63,14 @@ test "starting over clears a trial that was played while the routines were secre
 }
 
 test "saved progress that doesn't fit its puzzle is set aside" {
+  turn_about = `["alba","basil","alba","basil","alba","basil","alba","basil"]`
   (sound, damaged) = each(
     (`"until":3`, `"until":9`),
+    (`"until":3}`, `"until":3},{"waiter":"basil","step":0,"until":1}`),
     (`"trials":[]`, `"trials":[["alba"]]`),
+    (`"trials":[]`, `"trials":[` + turn_about + "," + turn_about + "]"),
+    (`"revealed":{"alba":4`, `"revealed":{"alba":5`),
+    (`"look",`, `"knit",`),
     (`"look",`, ""),
     (`{`, "["),
   )
