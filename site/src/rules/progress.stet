@@ -69,22 +69,6 @@ fn Progress.theory_fits(self, knitter: Knitter, routine: [Step]) -> Bool {
     and guesses[..revealed] == routine[..revealed].map(step => some(step))
 }
 
-pub fn Progress.record(edit self, order: Order) {
-  if not @trials.has(order) { @trials.push(order) }
-}
-
-// Reveals a knitter's routine as far as the first step that the theory doesn't have right.
-pub fn Progress.peek(edit self, knitter: Knitter, truth: Setup) {
-  @peeks += 1
-  for index, step in truth.routines.of(knitter) {
-    @revealed.of(knitter) = index + 1
-    if @theory.of(knitter)[index] != step {
-      @theory.of(knitter)[index] = step
-      return
-    }
-  }
-}
-
 pub fn Progress.reach(edit self, standing: Standing) {
   if Int(standing) > Int(@standing) { @standing = standing }
 }

@@ -25,18 +25,9 @@ pub fn judge(setup: Setup, wanted: Outcome, waits: [Wait]) -> Verdict {
   }
 
   // Once a repair has passed, no player can spoil the scarf or be left with nobody to move.
-  claim if result is :reliable(_) | :perfect {
-    every order: Order {
-      if setup.is_complete(order) and obeys(order, waits) { setup.outcome(order) == wanted }
-    }
-  }
-
+  claim if result is :reliable(_) | :perfect { always_knits(wanted, setup, waits) }
   claim if result is :reliable(_) | :perfect and waits.all(wait => wait.fits(setup)) {
-    every order: Order {
-      if is_unfinished(order, setup) and obeys(order, waits) {
-        can_move(:alba, order, setup, waits) or can_move(:basil, order, setup, waits)
-      }
-    }
+    never_sticks(setup, waits)
   }
 
   if dead_end(setup, waits) is some(order) { return :stuck(order) }
@@ -47,6 +38,20 @@ pub fn judge(setup: Setup, wanted: Outcome, waits: [Wait]) -> Verdict {
 
   harmless = orders.filter(order => setup.outcome(order) == wanted and not obeys(order, waits))
   if simplest(harmless) is some(order) { :reliable(order) } else { :perfect }
+}
+
+pub spec fn always_knits(wanted: Outcome, setup: Setup, waits: [Wait]) -> Bool {
+  every order: Order {
+    if setup.is_complete(order) and obeys(order, waits) { setup.outcome(order) == wanted }
+  }
+}
+
+pub spec fn never_sticks(setup: Setup, waits: [Wait]) -> Bool {
+  every order: Order {
+    if is_unfinished(order, setup) and obeys(order, waits) {
+      can_move(:alba, order, setup, waits) or can_move(:basil, order, setup, waits)
+    }
+  }
 }
 
 spec fn is_unfinished(order: Order, setup: Setup) -> Bool {

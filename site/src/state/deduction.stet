@@ -1,7 +1,7 @@
 // The first half of a puzzle, in which the player works out the routines.
 import widgets/toasts
 import ../rules/knitters { Knitter, Step }
-import ../rules/theories { supposed_setup, telling_order }
+import ../rules/theories { supposed_setup }
 import ../rules/trials { Order, Outcome }
 import ./game
 import ./trial
@@ -19,24 +19,28 @@ pub fn wrong_prediction(order: Order) -> Outcome? {
 }
 
 pub fn guess(knitter: Knitter, index: Size, step: Step) {
-  game.change(it => it.theory.of(knitter)[index] = step)
+  game.change(it => it.guess(knitter, index, step))
 }
 
-pub fn peek(knitter: Knitter) { game.change(it => it.peek(knitter, game.setup)) }
+pub fn peek(knitter: Knitter) { game.change(it => it.peek(knitter)) }
 
 // A wrong theory is answered with a trial, which is one from the notebook if any will do.
 pub fn check_theory() {
-  guessed = @supposed else return
   if @refuting_trial is some(index) {
     trial.show(game.progress.trials[index])
     toasts.show("Not quite. Look again at trial {index + 1}.")
-  } else if telling_order(game.setup, guessed) is some(order) {
-    game.change(it => it.record(order))
-    trial.show(order)
-    toasts.show("Not quite. Trial {game.progress.trials.size} is a new one that shows why.")
-  } else {
-    game.change(it => it.reach(:deduced))
-    toasts.show("That's it! Your theory predicts every possible order.", kind: :success)
-    Window.focus("desk")
+    return
+  }
+
+  match game.change(it => it.check_theory()) {
+    :unfinished => {}
+    :refuted(order) => {
+      trial.show(order)
+      toasts.show("Not quite. Trial {game.progress.trials.size} is a new one that shows why.")
+    }
+    :accepted => {
+      toasts.show("That's it! Your theory predicts every possible order.", kind: :success)
+      Window.focus("desk")
+    }
   }
 }

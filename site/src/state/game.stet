@@ -4,8 +4,9 @@ import router
 import storage
 import ../rules/pattern_book { PuzzleNumber, handmade, last_number, puzzle_numbered }
 import ../rules/progress { Progress }
-import ../rules/trials { Setup }
+import ../rules/puzzles { Puzzle }
 import ../rules/waits { Wait }
+import ../rules/workbook { Workbook }
 
 pub table Stage | title: Str {
   deduce        | "Work out the routines"
@@ -21,8 +22,9 @@ pub live number: PuzzleNumber = number_in_address() else 1
 pub live puzzle = puzzle_numbered(@number)
 pub live setup = @puzzle.setup
 pub live wanted = @puzzle.wanted()
-pub live progress = progress_on(@number, @setup)
-pub live is_deduced = @progress.standing != :unsolved
+pub live workbook = workbook_for(@number, @puzzle)
+pub live progress = @workbook.progress
+pub live is_deduced = @workbook.is_deduced()
 
 // The repair opens once the routines are known, unless the player goes back to their notes.
 var chosen_stage = Stage.repair
@@ -44,12 +46,8 @@ fn number_in_address() -> PuzzleNumber? {
   PuzzleNumber.of(try text.to_int())
 }
 
-pub fn progress_on(puzzle_number: Int, its_setup: Setup) -> Progress {
-  if @saved.value.puzzles.get(puzzle_number) is some(found) and found.fits(its_setup) {
-    return found
-  }
-
-  Progress(its_setup)
+pub fn workbook_for(puzzle_number: Int, its_puzzle: Puzzle) -> Workbook {
+  Workbook(its_puzzle, @saved.value.puzzles.get(puzzle_number))
 }
 
 // The next puzzle from the basket that hasn't been mended, so that a player can carry on there.
@@ -63,11 +61,12 @@ pub fn next_from_basket() -> Int {
 }
 
 // Changes the progress on the open puzzle, and saves it.
-pub fn change(update: fn(edit Progress)) {
-  var changed = copy @progress
-  update(edit changed)
+pub fn change<R: Owned>(update: fn(edit Workbook) -> R) -> R {
+  var changed = copy @workbook
+  answer = update(edit changed)
   key = @number
-  @saved.change(it => it.puzzles[key] = copy changed)
+  @saved.change(it => it.puzzles[key] = copy changed.progress)
+  answer
 }
 
 pub fn forget(puzzle_number: Int) {

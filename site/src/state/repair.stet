@@ -1,8 +1,8 @@
 // The second half of a puzzle, in which the player adds waiting points.
 import ../rules/knitters { Knitter }
 import ../rules/orders { all_orders }
-import ../rules/repairs { Verdict, judge }
-import ../rules/waits { Wait, obeys, with_wait }
+import ../rules/repairs { Verdict }
+import ../rules/waits { Wait, obeys }
 import ./game
 import ./trial
 
@@ -21,7 +21,7 @@ task forget_pick {
 pub fn pick(knitter: Knitter, index: Size) {
   if @picked is some((waiter, step)) and waiter != knitter {
     wait = Wait { waiter, step, until: index }
-    game.change(it => it.waits = with_wait(it.waits, wait))
+    game.change(it => it.add_wait(wait))
     cancel_pick()
   } else if @picked == (knitter, index) {
     cancel_pick()
@@ -32,7 +32,7 @@ pub fn pick(knitter: Knitter, index: Size) {
 
 pub fn cancel_pick() { @picked = none }
 
-pub fn remove(wait: Wait) { game.change(it => it.waits.retain(other => other != wait)) }
+pub fn remove(wait: Wait) { game.change(it => it.remove_wait(wait)) }
 
 pub var verdict: Verdict? = none
 
@@ -43,12 +43,8 @@ task forget_verdict {
 }
 
 pub fn check() {
-  found = judge(game.setup, game.wanted, game.waits)
-  match found {
-    :stuck(order) | :spoiled(order) => trial.show(order)
-    :reliable(_) => game.change(it => it.reach(:reliable))
-    :perfect => game.change(it => it.reach(:perfect))
-  }
+  found = game.change(it => it.check_repair())
+  if found is :stuck(order) | :spoiled(order) { trial.show(order) }
 
   // The knitters celebrate a sound repair by knitting the scarf.
   if found is :reliable(_) | :perfect and @allowed_orders.last() is some(order) {

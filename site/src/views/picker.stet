@@ -8,7 +8,7 @@ pub view Picker() {
 
   <nav aria-label="Scarves">
     for i, puzzle in handmade key i {
-      standing = game.progress_on(i + 1, puzzle.setup).standing
+      standing = game.workbook_for(i + 1, puzzle).progress.standing
       <a
         href="?scarf={i + 1}"
         data-standing={standing.name}

@@ -32,8 +32,6 @@ pub view TheoryForm() {
 }
 
 view Guesses(knitter: Knitter) {
-  live revealed = game.progress.revealed.of(knitter)
-
   <div class="guesses by-{knitter.name}">
     <header>
       <h4>{knitter.title}</h4>
@@ -41,14 +39,14 @@ view Guesses(knitter: Knitter) {
         class="ghost small"
         aria-label="Peek at {knitter.title}"
         data-tip="Reveals the first step that's blank or wrong"
-        disabled={game.is_deduced or @revealed >= game.setup.length(knitter)}
+        disabled={not game.workbook.can_peek(knitter)}
         on.click={deduction.peek(knitter)}
       >
         <Icon name={icons.glasses}/>"Peek"
       </button>
     </header>
     for index, guess in game.progress.theory.of(knitter) key index {
-      is_known = game.is_deduced or index < @revealed
+      is_known = game.workbook.is_known(knitter, index)
       <Guess knitter={knitter} index={index} guess={guess} is_known={is_known}/>
     }
   </div>
