@@ -9,6 +9,23 @@ import ./waits { Wait, with_wait }
 
 pub type Workbook { setup: Setup, wanted: Outcome, pub readonly progress: Progress }
   claim is_sound(@progress, @setup)
+  // The puzzle stays the same, and neither a result nor a peek is ever taken back.
+  claim every method { @setup == old @setup and @wanted == old @wanted }
+  claim every method { Int(@progress.standing) >= Int(old @progress.standing) }
+  claim every method {
+    @progress.revealed.alba >= old @progress.revealed.alba
+      and @progress.revealed.basil >= old @progress.revealed.basil
+  }
+  // A result has to be earned, and a step is given away only by a peek.
+  claim every method except [check_theory, check_repair] {
+    @progress.standing == old @progress.standing
+  }
+  claim every method except [peek] {
+    @progress.revealed == old @progress.revealed and @progress.peeks == old @progress.peeks
+  }
+  claim every method except [guess, peek] { @progress.theory == old @progress.theory }
+  claim every method except [add_wait, remove_wait] { @progress.waits == old @progress.waits }
+  claim every method { (old @progress.trials).is_prefix_of(@progress.trials) }
 
 // Carries on from what was saved, unless that doesn't fit the puzzle.
 pub fn Workbook.new(puzzle: Puzzle, saved: Progress?) -> Workbook {
@@ -40,6 +57,15 @@ pub fn Workbook.is_known(self, knitter: Knitter, index: Size) -> Bool {
 }
 
 pub fn Workbook.guess(edit self, knitter: Knitter, index: Size, step: Step) {
+  spec was = old @progress
+  claim @progress.theory.of(knitter.other()) == was.theory.of(knitter.other())
+  claim @progress.theory.of(knitter)
+    == if was.standing == :unsolved and index >= was.revealed.of(knitter) {
+      was.theory.of(knitter).with_item_at(index, some(step))
+    } else {
+      was.theory.of(knitter)
+    }
+
   if not @is_known(knitter, index) { @progress.theory.of(knitter)[index] = step }
 }
 
@@ -49,6 +75,24 @@ pub fn Workbook.can_peek(self, knitter: Knitter) -> Bool {
 
 // Reveals a knitter's routine as far as the first step that the theory doesn't have right.
 pub fn Workbook.peek(edit self, knitter: Knitter) {
+  spec was = old @progress
+  spec routine = (old @setup).routines.of(knitter)
+  claim if was.standing == :unsolved and was.revealed.of(knitter) < routine.size {
+    @progress.peeks == was.peeks + 1
+      and @progress.revealed.of(knitter) > was.revealed.of(knitter)
+      and is_one_peek(
+        was.theory.of(knitter),
+        @progress.theory.of(knitter),
+        routine,
+        @progress.revealed.of(knitter),
+      )
+  } else {
+    @progress == was
+  }
+
+  claim @progress.theory.of(knitter.other()) == was.theory.of(knitter.other())
+  claim @progress.revealed.of(knitter.other()) == was.revealed.of(knitter.other())
+
   if not @can_peek(knitter) { return }
   @progress.peeks += 1
   for index, step in @setup.routines.of(knitter) {
@@ -62,10 +106,33 @@ pub fn Workbook.peek(edit self, knitter: Knitter) {
   @progress.revealed.of(knitter) = @setup.length(knitter)
 }
 
+// Only the last of the revealed steps is news, and it is news unless the routine ends there.
+spec fn is_one_peek(before: [Step?], after: [Step?], routine: [Step], revealed: Int) -> Bool {
+  last = revealed - 1
+  after == before.with_item_at(last, some(routine[last]))
+    and (before[last] != routine[last] or revealed == routine.size)
+}
+
 pub type TheoryVerdict = unfinished | refuted(Order) | accepted
 
 // A theory that's refuted has its telling order written in the notebook.
 pub fn Workbook.check_theory(edit self) -> TheoryVerdict {
+  spec was = old @progress
+  claim match supposed_setup(@progress.theory, @setup) {
+    none => result == :unfinished
+    some(guessed) => match result {
+      :unfinished => false
+      :refuted(order) =>
+        @progress.trials.has(order) and guessed.outcome(order) != @setup.outcome(order)
+      :accepted => every order: Order {
+        if @setup.is_complete(order) { guessed.outcome(order) == @setup.outcome(order) }
+      }
+    }
+  }
+
+  claim @progress.standing
+    == if result == :accepted and was.standing == :unsolved { :deduced } else { was.standing }
+
   guessed = supposed_setup(@progress.theory, @setup) else return :unfinished
   if telling_order(@setup, guessed) is some(order) {
     @record(order)
@@ -99,7 +166,15 @@ pub fn Workbook.check_repair(edit self) -> Verdict {
     always_knits(@wanted, @setup, @progress.waits) and never_sticks(@setup, @progress.waits)
   }
 
+  // The best result is kept, and a repair counts only once the routines are found.
+  claim @progress.standing == match (old @progress.standing, result) {
+    (:deduced | :reliable, :perfect) => :perfect
+    (:deduced, :reliable(_)) => :reliable
+    (kept, _) => kept
+  }
+
   verdict = judge(@setup, @wanted, @progress.waits)
+  if not @is_deduced() { return verdict }
   if verdict is :reliable(_) { @progress.reach(:reliable) }
   if verdict is :perfect { @progress.reach(:perfect) }
   verdict
