@@ -15,6 +15,10 @@ import ./views/scarf { Scarf, Stitches }
 
 const config = site.Config { base: "./" }
 
+// Saved progress changes only by way of a Workbook, or when the player has agreed to start over.
+claim before game.forget(_) { dialog.confirm returned true }
+claim never uses Storage.set except [game.change, game.forget]
+
 view Page() {
   var listener = shortcuts.Listener()
 

@@ -7,7 +7,8 @@ import ./trial
 
 pub type Action = move_alba | move_basil | undo | redo | new_trial | cancel_pick | help
 
-pub const commands: List<Command<Action>> = [
+// As a constant, this would need a proof of each key's spelling for the claims in app.stet.
+pub live commands: List<Command<Action>> = [
   Command { id: :move_alba, label: "Move Alba", keys: "a" },
   Command { id: :move_basil, label: "Move Basil", keys: "b" },
   Command { id: :undo, label: "Undo a step", keys: "u" },

@@ -60,13 +60,16 @@ pub fn next_from_basket() -> Int {
   handmade.size + 1
 }
 
-// Changes the progress on the open puzzle, and saves it.
-pub fn change<R: Owned>(update: fn(edit Workbook) -> R) -> R {
-  var changed = copy @workbook
-  answer = update(edit changed)
-  key = @number
-  @saved.change(it => it.puzzles[key] = copy changed.progress)
-  answer
+// Changes the progress on the open puzzle, and saves it. It starts from the newest saved progress,
+// since another tab may have got further than this one has heard.
+pub fn change<R: Owned>(update: pure fn(edit Workbook) -> R) -> R {
+  (key, open_puzzle) = (@number, @puzzle)
+  @saved.change(it => {
+    var newest = Workbook(open_puzzle, it.puzzles.get(key))
+    answer = update(edit newest)
+    it.puzzles[key] = copy newest.progress
+    answer
+  })
 }
 
 pub fn forget(puzzle_number: Int) {

@@ -37,7 +37,10 @@ pub fn move(knitter: Knitter) {
   replay.stop()
   if @timeline.get(@turns_taken) != knitter { @timeline = @order + [knitter] }
   @turns_taken += 1
-  if @is_over and game.stage == :deduce { game.change(it => it.record(@order)) }
+  if @is_over and game.stage == :deduce {
+    played = @order
+    game.change(it => it.record(played))
+  }
 }
 
 pub fn undo() {

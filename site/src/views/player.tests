@@ -18,8 +18,8 @@ pub fn mark(tab: BrowserTab, alba: Str, basil: Str) {
 }
 
 // Opens a scarf, and gets past the deduction by peeking at every step.
-pub fn open_repair(number: Int) -> BrowserTab {
-  tab = open_tab("/?scarf={number}")
+pub fn open_repair(number: Int, browser: Str = "tab") -> BrowserTab {
+  tab = open_tab("/?scarf={number}", browser: browser)
   for button in ["Peek at Alba", "Peek at Basil"] {
     while not tab.is_disabled(button) { tab.click(button) }
   }

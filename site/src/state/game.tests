@@ -1,0 +1,43 @@
+import test_tabs { BrowserTab, open_tab }
+import ../views/player { add_waits, open_repair, play, scarf_in, shown }
+
+with test_tabs
+
+// Wins scarf 1's rosette elsewhere, and saves that without the tab hearing of it.
+fn win_unheard(tab: BrowserTab) {
+  other = open_repair(1, browser: "other")
+  add_waits(other, "A4<B1")
+  other.click("Check every order")
+  tab.store(:local, "two-knitters", other.stored(:local, "two-knitters"), is_heard: false)
+}
+
+test "a tab that hasn't heard of a better result doesn't save over it" {
+  tab = open_tab("/")
+  win_unheard(tab)
+  each(play(tab, "ABABABAB"), tab.click("Peek at Alba"), tab.click("Alba 1: Knit"))
+  tab.reload()
+  expect shown(tab, "[data-standing=perfect]") == "1"
+  expect shown(tab, ".waits li") == "Basil's step 1 (Read) waits for Alba's step 4 (Write)."
+}
+
+test "two tabs on different scarves keep each other's progress" {
+  tab = open_tab("/?scarf=2")
+  win_unheard(tab)
+  play(tab, "BBBBAAAA")
+  tab.reload()
+  expect shown(tab, "[data-standing=perfect]") == "1"
+  expect scarf_in(tab, ".observed") == "B6 A7 7"
+}
+
+test "a scarf can be played to the end when nothing can be saved" {
+  tab = open_tab("/")
+  tab.set_storage_full(true)
+  for button in ["Peek at Alba", "Peek at Basil"] {
+    for _ in 0..4 { tab.click(button) }
+  }
+
+  tab.click("Check my theory")
+  add_waits(tab, "A4<B1")
+  tab.click("Check every order")
+  expect shown(tab, "[data-standing=perfect]") == "1"
+}
