@@ -5,5 +5,7 @@ limits site
   may connect to self
   // A handler that could make a Workbook could put it in place of one with a better result.
   only site/src/state/game may use site/src/rules/workbook.Workbook.new
+  // Nothing that draws may get round the Workbook, and fetch the secret routines for itself.
+  only site/src/state/game may use site/src/rules/pattern_book.puzzle_numbered
 
 ui site/

@@ -66,8 +66,8 @@ view Masthead() {
 view Brief() {
   <header class="brief">
     <hgroup>
-      <h2>"{game.number}. {game.puzzle.title}"</h2>
-      <p>"{game.puzzle.story} The counter starts at {game.setup.start}."</p>
+      <h2>"{game.number}. {game.title}"</h2>
+      <p>"{game.story} The counter starts at {game.start}."</p>
     </hgroup>
     <figure class="pattern">
       <figcaption>"The pattern"</figcaption>

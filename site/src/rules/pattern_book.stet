@@ -9,7 +9,7 @@ pub const last_number = 9999
 
 pub type PuzzleNumber = Int where 1 <= it <= last_number
 
-pub const handmade: List<Puzzle> = [
+const handmade: List<Puzzle> = [
   Puzzle {
     title: "Casting On",
     story: "One row each, and four steps to do it in. What could possibly go wrong?",
@@ -60,6 +60,8 @@ pub const handmade: List<Puzzle> = [
   },
 ]
 
+pub const last_handmade = handmade.size
+
 // Routines that knit and count correctly, as long as nobody interrupts.
 const habits: List<Text> = [
   "RAKW", "RAWK", "RAWKW", "RAWRK", "RWAKW", "RWAWK", "RAKAKW", "RAKAWK", "RAKWRW", "RAWKRW",
@@ -80,7 +82,7 @@ pub fn number_after(number: Int) -> Int { number % last_number + 1 }
 // A number always gives the same puzzle, so that it can be saved, or sent to a friend.
 pub fn puzzle_numbered(number: PuzzleNumber) -> Puzzle {
   // The tests try `is_fair` on each of the handmade ones.
-  claim if number > handmade.size { goes_wrong(result) and has_perfect_repair(result) }
+  claim if number > last_handmade { goes_wrong(result) and has_perfect_repair(result) }
 
   if handmade.get(number - 1) is some(puzzle) { return puzzle }
 

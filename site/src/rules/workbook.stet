@@ -1,11 +1,12 @@
-// A puzzle together with the progress on it. Every change that the player makes goes through here.
+// A puzzle together with the progress on it. Every change that the player makes goes through here,
+// and so does all that they're shown of the routines, which is why `setup` is private.
 import ./knitters { Knitter, Step }
 import ./progress { Progress, Standing, is_sound }
 import ./puzzles { Puzzle }
 import ./repairs { Verdict, always_knits, judge, never_sticks }
 import ./theories { supposed_setup, telling_order }
 import ./trials { Order, Outcome, Setup }
-import ./waits { Wait, with_wait }
+import ./waits { Wait, can_move, with_wait }
 
 pub type Workbook { setup: Setup, wanted: Outcome, pub readonly progress: Progress }
   claim is_sound(@progress, @setup)
@@ -42,6 +43,53 @@ pub fn Workbook.new(puzzle: Puzzle, saved: Progress?) -> Workbook {
 }
 
 pub fn Workbook.is_deduced(self) -> Bool { @progress.standing != :unsolved }
+
+pub fn Workbook.length(self, knitter: Knitter) -> Size { @setup.length(knitter) }
+
+pub fn Workbook.can_move(self, knitter: Knitter, order: [Knitter], waits: [Wait]) -> Bool {
+  can_move(knitter, order, @setup, waits)
+}
+
+// The setup that the player's theory describes, or none while it has blanks.
+pub fn Workbook.supposed(self) -> Setup? { supposed_setup(@progress.theory, @setup) }
+
+// The stripes and the final count, once both knitters have finished.
+pub fn Workbook.outcome(self, order: [Knitter]) -> Outcome? {
+  claim (result is not none) == @setup.is_complete(order)
+  claim if result is some(outcome) { outcome == @setup.outcome(order) }
+
+  if @setup.is_complete(order) { @setup.outcome(order) } else { none }
+}
+
+// The true routines, once the player has found them.
+pub fn Workbook.known_setup(self) -> Setup? {
+  claim result == if @progress.standing == :unsolved { none } else { some(@setup) }
+
+  if @is_deduced() { @setup } else { none }
+}
+
+// Change the secret routines for any others of the same lengths, and the player can tell only by
+// the outcome of a finished trial. A new method that reads `setup` belongs in this list.
+pub proof fn keeps_routines_secret(
+  one: Workbook,
+  other: Workbook,
+  order: Order,
+  knitter: Knitter,
+  index: Size,
+  waits: [Wait],
+) {
+  require one.progress == other.progress and one.progress.standing == :unsolved
+  require one.setup.start == other.setup.start
+
+  claim one.known_setup() == other.known_setup()
+    and one.supposed() == other.supposed()
+    and one.length(knitter) == other.length(knitter)
+    and one.can_move(knitter, order, waits) == other.can_move(knitter, order, waits)
+    and one.can_peek(knitter) == other.can_peek(knitter)
+    and one.is_known(knitter, index) == other.is_known(knitter, index)
+
+  claim if not one.setup.is_complete(order) { one.outcome(order) == other.outcome(order) }
+}
 
 // Writes a trial in the notebook, if it's finished and new.
 pub fn Workbook.record(edit self, order: Order) {
@@ -133,7 +181,7 @@ pub fn Workbook.check_theory(edit self) -> TheoryVerdict {
   claim @progress.standing
     == if result == :accepted and was.standing == :unsolved { :deduced } else { was.standing }
 
-  guessed = supposed_setup(@progress.theory, @setup) else return :unfinished
+  guessed = @supposed() else return :unfinished
   if telling_order(@setup, guessed) is some(order) {
     @record(order)
     return :refuted(order)

@@ -1,12 +1,11 @@
 // The first half of a puzzle, in which the player works out the routines.
 import widgets/toasts
 import ../rules/knitters { Knitter, Step }
-import ../rules/theories { supposed_setup }
 import ../rules/trials { Order, Outcome }
 import ./game
 import ./trial
 
-pub live supposed = supposed_setup(game.progress.theory, game.setup)
+pub live supposed = game.workbook.supposed()
 
 // The position in the notebook of the latest trial that the theory gets wrong.
 pub live refuting_trial =
@@ -15,7 +14,7 @@ pub live refuting_trial =
 // What a complete theory says that this order would knit, if that isn't what it does knit.
 pub fn wrong_prediction(order: Order) -> Outcome? {
   predicted = (try @supposed).outcome(order)
-  if predicted == game.setup.outcome(order) { none } else { predicted }
+  if game.workbook.outcome(order) == predicted { none } else { predicted }
 }
 
 pub fn guess(knitter: Knitter, index: Size, step: Step) {

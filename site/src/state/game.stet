@@ -2,9 +2,11 @@
 import json { Json }
 import router
 import storage
-import ../rules/pattern_book { PuzzleNumber, handmade, last_number, puzzle_numbered }
-import ../rules/progress { Progress }
+import ../rules/knitters { Knitter, Step }
+import ../rules/pattern_book { PuzzleNumber, last_handmade, last_number, puzzle_numbered }
+import ../rules/progress { Progress, Standing }
 import ../rules/puzzles { Puzzle }
+import ../rules/trials { Setup }
 import ../rules/waits { Wait }
 import ../rules/workbook { Workbook }
 
@@ -19,8 +21,12 @@ Saved is Json
 live saved = storage.slot("two-knitters", Saved {})
 
 pub live number: PuzzleNumber = number_in_address() else 1
-pub live puzzle = puzzle_numbered(@number)
-pub live setup = @puzzle.setup
+
+// This has the secret routines, so other files get only these parts of it, and the workbook.
+live puzzle = puzzle_numbered(@number)
+pub live title = @puzzle.title
+pub live story = @puzzle.story
+pub live start = @puzzle.setup.start
 pub live wanted = @puzzle.wanted()
 pub live workbook = workbook_for(@number, @puzzle)
 pub live progress = @workbook.progress
@@ -29,6 +35,14 @@ pub live is_deduced = @workbook.is_deduced()
 // The repair opens once the routines are known, unless the player goes back to their notes.
 var chosen_stage = Stage.repair
 pub live stage = if @is_deduced { @chosen_stage } else { Stage.deduce }
+
+// The routines are shown only during the repair.
+pub live open_setup: Setup? = if @stage == :repair { @workbook.known_setup() } else { none }
+
+// A knitter's steps, or none of them while they aren't shown.
+pub fn open_routine(knitter: Knitter) -> List<Step> {
+  if @open_setup is some(setup) { setup.routines.of(knitter) } else { [] }
+}
 
 // The waiting points in force. The notebook's trials are always played without any.
 pub live waits: List<Wait> = if @stage == :repair { @progress.waits } else { [] }
@@ -46,18 +60,23 @@ fn number_in_address() -> PuzzleNumber? {
   PuzzleNumber.of(try text.to_int())
 }
 
-pub fn workbook_for(puzzle_number: Int, its_puzzle: Puzzle) -> Workbook {
+fn workbook_for(puzzle_number: Int, its_puzzle: Puzzle) -> Workbook {
   Workbook(its_puzzle, @saved.value.puzzles.get(puzzle_number))
+}
+
+pub fn title_and_standing(puzzle_number: PuzzleNumber) -> (Text, Standing) {
+  its_puzzle = puzzle_numbered(puzzle_number)
+  (its_puzzle.title, workbook_for(puzzle_number, its_puzzle).progress.standing)
 }
 
 // The next puzzle from the basket that hasn't been mended, so that a player can carry on there.
 pub fn next_from_basket() -> Int {
-  for candidate in (max(@number, handmade.size) + 1)..=last_number {
+  for candidate in (max(@number, last_handmade) + 1)..=last_number {
     standing = @saved.value.puzzles.get(candidate)?.standing else :unsolved
     if standing is :unsolved | :deduced { return candidate }
   }
 
-  handmade.size + 1
+  last_handmade + 1
 }
 
 // Changes the progress on the open puzzle, and saves it. It starts from the newest saved progress,

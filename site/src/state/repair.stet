@@ -2,11 +2,12 @@
 import ../rules/knitters { Knitter }
 import ../rules/orders { all_orders }
 import ../rules/repairs { Verdict }
+import ../rules/trials { Order }
 import ../rules/waits { Wait, obeys }
 import ./game
 import ./trial
 
-pub live orders = all_orders(game.setup)
+pub live orders: List<Order> = if game.open_setup is some(setup) { all_orders(setup) } else { [] }
 pub live allowed_orders = @orders.filter(order => obeys(order, game.waits))
 
 // A waiting point takes two picks. This is the first: the step that is to wait.

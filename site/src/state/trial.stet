@@ -1,7 +1,6 @@
 // The trial that's being played.
 import ../rules/knitters { Knitter }
-import ../rules/trials { Order }
-import ../rules/waits
+import ../rules/trials { Order, Outcome }
 import ./game
 
 // The turns that have been taken, followed by any that can be redone.
@@ -9,16 +8,19 @@ pub var timeline: Order = []
 var turns_taken: Size = 0
 
 pub live order: Order = @timeline[..@turns_taken]
-pub live is_over = game.setup.is_complete(@order)
-pub live outcome = if @is_over { some(game.setup.outcome(@order)) } else { none }
+pub live outcome = game.workbook.outcome(@order)
+pub live is_over = @outcome is not none
 
 pub live is_stuck = not @is_over and not can_move(:alba) and not can_move(:basil)
 
-// While the routines are secret, the room is hidden until the trial is over.
-pub live visible_room = if @is_over or game.stage == :repair {
-  some(game.setup.room_after(@order))
+// During the repair, the whole room can be watched, even what the knitters have in mind.
+pub live open_room = game.open_setup.map(setup => setup.room_after(@order))
+
+// The scarf and the counter, which are otherwise covered until the trial is over.
+pub live in_view: Outcome? = if @open_room is some(room) {
+  Outcome { stripes: room.stripes, count: room.counter }
 } else {
-  none
+  @outcome
 }
 
 // An order only makes sense under the rules that it was played by.
@@ -28,9 +30,7 @@ task follow_rules {
   restart()
 }
 
-pub fn can_move(knitter: Knitter) -> Bool {
-  waits.can_move(knitter, @order, game.setup, game.waits)
-}
+pub fn can_move(knitter: Knitter) -> Bool { game.workbook.can_move(knitter, @order, game.waits) }
 
 pub fn move(knitter: Knitter) {
   if not can_move(knitter) { return }

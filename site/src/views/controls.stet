@@ -32,7 +32,7 @@ pub view Controls() {
 
 // It's marked with aria-disabled, so that it keeps the focus after the knitter's last step.
 view MoveButton(knitter: Knitter) {
-  live steps_left = game.setup.length(knitter) - turns_of(knitter, trial.order)
+  live steps_left = game.workbook.length(knitter) - turns_of(knitter, trial.order)
 
   <button
     class="mover by-{knitter.name}"

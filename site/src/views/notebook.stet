@@ -29,7 +29,9 @@ view Entry(number: Int, order: Order) {
       "{number}"
     </button>
     <div class="order"><Timeline order={order} taken={order.size} scale={0.8}/></div>
-    <div class="observed"><Scarf outcome={game.setup.outcome(order)}/></div>
+    if game.workbook.outcome(order) is some(outcome) {
+      <div class="observed"><Scarf outcome={outcome}/></div>
+    }
     if deduction.wrong_prediction(order) is some(predicted) {
       <div class="predicted bad">
         <span><Icon name={icons.x}/>" Your theory would give"</span>

@@ -13,8 +13,8 @@ const half = spacing / 2
 const rim = 9
 
 pub view OrderMap() {
-  live width = game.setup.length(:alba) * spacing
-  live height = game.setup.length(:basil) * spacing
+  live width = game.workbook.length(:alba) * spacing
+  live height = game.workbook.length(:basil) * spacing
   live here = position_after(trial.order)
 
   <figure class="map">
@@ -43,12 +43,12 @@ pub view OrderMap() {
 }
 
 view Axes() {
-  for i, step in game.setup.routines.alba key i {
+  for i, step in game.open_routine(:alba) key i {
     <g class="axis by-alba" transform="translate({i * spacing + half} -22)">
       <StepIcon step={step} x="-8" y="-8" width="16" height="16"/>
     </g>
   }
-  for i, step in game.setup.routines.basil key i {
+  for i, step in game.open_routine(:basil) key i {
     <g class="axis by-basil" transform="translate(-22 {i * spacing + half})">
       <StepIcon step={step} x="-8" y="-8" width="16" height="16"/>
     </g>
@@ -58,7 +58,7 @@ view Axes() {
 // Covers the pegs at which the waiter would have gone on too soon.
 view Fence(wait: Wait) {
   live from = wait.step * spacing + half
-  live length = game.setup.length(wait.waiter) * spacing + rim - @from
+  live length = game.workbook.length(wait.waiter) * spacing + rim - @from
   live depth = rim + wait.until * spacing + half
 
   match wait.waiter {

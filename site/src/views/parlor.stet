@@ -1,7 +1,7 @@
 // The room where the trial is played. What's under the cozy and behind the curtains isn't drawn
 // until the player may see it.
 import ../rules/knitters { Knitter }
-import ../rules/trials { Outcome, Stripe, turns_of }
+import ../rules/trials { Stripe, turns_of }
 import ../rules/waits { is_waiting, position_after }
 import ../state/game
 import ../state/trial
@@ -14,7 +14,7 @@ const stripe_height = 36
 pub view Parlor() {
   <svg
     class="parlor"
-    class.unveiled={trial.visible_room is not none}
+    class.unveiled={trial.in_view is not none}
     viewBox="-320 0 640 320"
     role="img"
     aria-label={description()}
@@ -22,7 +22,7 @@ pub view Parlor() {
     <Backdrop/>
     <Counter/>
     <g transform="translate(0 96)">
-      if trial.visible_room is some(room) { <HangingScarf stripes={room.stripes}/> }
+      if trial.in_view is some(seen) { <HangingScarf stripes={seen.stripes}/> }
       <Curtains/>
     </g>
     for knitter in Knitter.all { <Seat knitter={knitter}/> }
@@ -31,8 +31,8 @@ pub view Parlor() {
 }
 
 fn description() -> Text {
-  room = trial.visible_room else return "Alba and Basil, with their counter and scarf covered."
-  describe(Outcome { stripes: room.stripes, count: room.counter })
+  seen = trial.in_view else return "Alba and Basil, with their counter and scarf covered."
+  describe(seen)
 }
 
 view Seat(knitter: Knitter) {
@@ -56,7 +56,7 @@ view Thought(knitter: Knitter) {
     <circle cx={@inward * 48} cy="-209" r="6"/>
     <g transform="translate({@inward * 76} -246)">
       <ellipse rx="42" ry="31"/>
-      if game.stage == :repair and trial.visible_room is some(room) {
+      if trial.open_room is some(room) {
         has_started = trial.order.has(knitter)
         <text class="remembered" y="3">
           if has_started { "{room.remembered.of(knitter)}" } else { "…" }
@@ -70,7 +70,7 @@ view Thought(knitter: Knitter) {
 }
 
 fn intention(knitter: Knitter) -> Text {
-  next = game.setup.routines.of(knitter).get(turns_of(knitter, trial.order)) else return "done"
+  next = game.open_routine(knitter).get(turns_of(knitter, trial.order)) else return "done"
   if trial.can_move(knitter) { "next: {next.title}" } else { "waiting" }
 }
 
@@ -88,7 +88,7 @@ view Counter() {
     <rect class="brass" x="-7" y="22" width="14" height="12" rx="3"/>
     <rect class="brass" x="-34" y="30" width="68" height="46" rx="10"/>
     <rect class="dial" x="-26" y="37" width="52" height="32" rx="5"/>
-    if trial.visible_room is some(room) { <text y="62">"{room.counter}"</text> }
+    if trial.in_view is some(seen) { <text y="62">"{seen.count}"</text> }
   </g>
   <g class="cozy">
     <circle cy="14" r="7"/>

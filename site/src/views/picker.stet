@@ -1,22 +1,22 @@
 // Links to the handmade puzzles, and to the next one from the basket.
 import icons { Icon }
-import ../rules/pattern_book { handmade }
+import ../rules/pattern_book { last_handmade }
 import ../state/game
 
 pub view Picker() {
-  live is_from_basket = game.number > handmade.size
+  live is_from_basket = game.number > last_handmade
 
   <nav aria-label="Scarves">
-    for i, puzzle in handmade key i {
-      standing = game.workbook_for(i + 1, puzzle).progress.standing
+    for number in 1..=last_handmade {
+      (title, standing) = game.title_and_standing(number)
       <a
-        href="?scarf={i + 1}"
+        href="?scarf={number}"
         data-standing={standing.name}
-        aria-label="Scarf {i + 1}"
-        aria-current={if game.number == i + 1 { "page" }}
-        data-tip="{puzzle.title}: {standing.title}"
+        aria-label="Scarf {number}"
+        aria-current={if game.number == number { "page" }}
+        data-tip="{title}: {standing.title}"
       >
-        "{i + 1}"
+        "{number}"
       </a>
     }
     <a

@@ -9,7 +9,7 @@ const spacing = 26
 
 // The beads after the first `taken` are drawn as still to come.
 pub view Timeline(order: Order, taken: Size, scale: F64 = 1.0) {
-  live turns = game.setup.length(:alba) + game.setup.length(:basil)
+  live turns = game.workbook.length(:alba) + game.workbook.length(:basil)
   live width = label_width + @turns * spacing
 
   <svg
@@ -40,7 +40,7 @@ pub view Timeline(order: Order, taken: Size, scale: F64 = 1.0) {
 view Bead(knitter: Knitter, step: Size, is_taken: Bool) {
   <g class="bead by-{knitter.name}" class.taken={is_taken}>
     <circle r="11.5"/>
-    if game.stage == :repair and game.setup.routines.of(knitter).get(step) is some(known) {
+    if game.open_routine(knitter).get(step) is some(known) {
       <StepIcon step={known} x="-7" y="-7" width="14" height="14"/>
     } else {
       <text y="4.5">"{step + 1}"</text>

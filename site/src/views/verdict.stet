@@ -1,7 +1,7 @@
 // What came of checking a repair, with the order that shows it.
 import icons { Icon }
 import ../rules/mistakes { mistakes }
-import ../rules/pattern_book { handmade, number_after }
+import ../rules/pattern_book { last_handmade, number_after }
 import ../rules/repairs { Verdict }
 import ../rules/trials { Order, turns_of }
 import ../state/game
@@ -30,12 +30,12 @@ view Stuck(order: Order) {
 }
 
 view Spoiled(order: Order) {
-  live outcome = game.setup.outcome(order)
+  outcome = game.workbook.outcome(order) else return
 
   <h4 class="bad">"This order spoils the scarf"</h4>
   <div class="spread">
-    <p class="finding">{mistakes(@outcome, game.wanted).join(" ")}</p>
-    <Scarf outcome={@outcome}/>
+    <p class="finding">{mistakes(outcome, game.wanted).join(" ")}</p>
+    <Scarf outcome={outcome}/>
   </div>
   <Example order={order}/>
 }
@@ -88,7 +88,7 @@ fn watch(order: Order) {
 
 view NextScarf() {
   <a class="button primary" href="?scarf={number_after(game.number)}">
-    if game.number == handmade.size { "On to the basket" } else { "Next scarf" }
+    if game.number == last_handmade { "On to the basket" } else { "Next scarf" }
     <Icon name={icons.arrow_right}/>
   </a>
 }

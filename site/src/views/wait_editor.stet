@@ -22,7 +22,7 @@ view Steps(knitter: Knitter) {
 
   <div class="steps by-{knitter.name}" class.invited={@is_invited}>
     <h4>{knitter.title}</h4>
-    for index, step in game.setup.routines.of(knitter) key index {
+    for index, step in game.open_routine(knitter) key index {
       <button
         aria-label={step_name(knitter, index)}
         aria-pressed={repair.picked == (knitter, index)}
@@ -37,7 +37,7 @@ view Steps(knitter: Knitter) {
 }
 
 view Threads() {
-  live rows = max(game.setup.length(:alba), game.setup.length(:basil))
+  live rows = max(game.workbook.length(:alba), game.workbook.length(:basil))
 
   <svg class="threads" viewBox="-40 0 80 {@rows * row_height}" aria-hidden="true">
     for wait in game.waits key (wait.waiter, wait.step, wait.until) { <Thread wait={wait}/> }
@@ -90,5 +90,5 @@ pub view WaitList() {
 }
 
 fn step_name(knitter: Knitter, index: Size) -> Text {
-  "{knitter.title}'s step {index + 1} ({game.setup.routines.of(knitter)[index].title})"
+  "{knitter.title}'s step {index + 1} ({game.open_routine(knitter)[index].title})"
 }
