@@ -1,5 +1,5 @@
-import test_tabs { css, open_tab }
-import ./player { play, shown }
+import test_tabs { BrowserTab, css, open_tab }
+import ./player { mark, play, shown }
 
 with test_tabs
 
@@ -24,4 +24,39 @@ test "the knitters' faces give nothing away before the end" {
   expect tab.count(css("[data-mood=busy]")) == 2
   play(tab, "B")
   expect tab.count(css("[data-mood={mood}]")) == 2
+}
+
+// These two scarves differ only in their routines, which are RAWK and RAWKW, and RAKW and RWAKW.
+fn open_twins() -> List<BrowserTab> { [open_tab("/?scarf=30"), open_tab("/?scarf=8955")] }
+
+// All the page's words and labels, apart from the scarf's number, and a count of what it draws.
+fn looks(tab: BrowserTab) -> Text {
+  var looks = tab.screen().replace("8955", "30")
+  for selector in ["*", "path", "circle", "[data-mood=busy]", ".unveiled", ":disabled"] {
+    looks.add(" {tab.count(css(selector))}")
+  }
+
+  looks
+}
+
+test "two pairs of routines look the same, unless a finished trial's stripes or count differ" {
+  set_time_limit(120s)
+
+  // Between them, these orders pass through every pair of steps that the knitters can be at.
+  (order, ends_the_same) = each(
+    ("AAAABBBBB", true),
+    ("BAAAABBBB", true),
+    ("BBAAAABBB", true),
+    ("BBBAAAABB", false),
+    ("BBBBAAAAB", false),
+    ("BBBBBAAAA", true),
+  )
+  twins = open_twins()
+  for tab in twins { mark(tab, "RAKW", "RAKWR") }
+  for turn in order.chars {
+    expect looks(twins[0]) == looks(twins[1])
+    for tab in twins { play(tab, "{turn}") }
+  }
+
+  expect (looks(twins[0]) == looks(twins[1])) == ends_the_same
 }
