@@ -28,6 +28,7 @@ pub Progress is Json
 
 pub fn Progress.new(setup: Setup) -> Progress {
   claim is_sound(result, setup)
+  claim result.standing == :unsolved and result.revealed == Pair<Size> { alba: 0, basil: 0 }
 
   Progress { theory: blank_theory(setup) }
 }

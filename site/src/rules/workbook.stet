@@ -154,7 +154,7 @@ pub fn Workbook.peek(edit self, knitter: Knitter) {
   @progress.revealed.of(knitter) = @setup.length(knitter)
 }
 
-// Only the last of the revealed steps is news, and it is news unless the routine ends there.
+// Only the last revealed step is corrected, and it needed to be, unless the routine ends there.
 spec fn is_one_peek(before: [Step?], after: [Step?], routine: [Step], revealed: Int) -> Bool {
   last = revealed - 1
   after == before.with_item_at(last, some(routine[last]))
