@@ -1,4 +1,5 @@
 import test_tabs { BrowserTab, css, open_tab }
+import ../rules/knitters { Step }
 import ./player { mark, play, shown }
 
 with test_tabs
@@ -34,6 +35,13 @@ fn looks(tab: BrowserTab) -> Text {
   var looks = tab.screen().replace("8955", "30")
   for selector in ["*", "path", "circle", "[data-mood=busy]", ".unveiled", ":disabled"] {
     looks.add(" {tab.count(css(selector))}")
+  }
+
+  // Every icon is one path, so a step's icons are told by the shape that the theory form gives it.
+  for step in Step.all {
+    sample = css("[aria-label='Alba 1: {step.title}'] + svg path")
+    shape = tab.attribute(sample, "d") else panic("the step has no icon")
+    looks.add(" {tab.count(css("[d='{shape}']"))}")
   }
 
   looks
