@@ -22,38 +22,73 @@ It's written in Stet, whose pages are experimental. It has been tried only in Ch
     stet test --thorough --scripts    # a few of the tests need Chromium
     stet release                      # writes the site to site/dist
 
-In site/src, rules/ has plain functions and their claims, state/ has the vars, and views/ draws.
+In site/src, rules/ has plain functions and their claims, state/ has the vars, and views/ draws. The
+page changes its progress, and learns of the routines, by way of rules/workbook.stet.
 
 ## The rules, and what's proved
 
 These are proved of the functions in rules/, for every call that returns.
 
-- **A trial starts from its puzzle's count.** That's a whole number, and the counter holds it until
-  somebody writes. (trials.stet)
-- **Each knitter keeps their own step order.** Whatever the order of turns, the steps that a knitter
-  is given are the start of their routine, one for each turn until it runs out. (trials.stet)
-- **Every interleaving is checked.** The list of orders has each complete order, and nothing else.
-  A routine's type limits it to eight steps. (orders.stet, knitters.stet)
-- **A theory is judged by what can be seen.** It passes just when it gives the true stripes and count
-  in every order. Otherwise, the order that's found is one that it gets wrong. (theories.stet)
+- **Every trial starts from its puzzle's count, and the steps do what's said above.** The final count
+  is what the last writer had in mind, or else the starting count. Each knit adds one stripe, with
+  its knitter's number. No row or count is higher than the starting count plus the trial's steps
+  that add. (trials.stet)
+- **Each knitter keeps their own step order.** Each turn goes to the knitter who was chosen, who takes
+  the next step of their routine, until it runs out. (trials.stet)
+- **Every interleaving is checked.** The list of orders has each complete order once, and nothing
+  else. A routine's type limits it to eight steps. (orders.stet, knitters.stet)
+- **The wanted scarf** has the pattern's knitters, and rows that carry on from the starting count with
+  no gap or repeat. Its count is its last row. (puzzles.stet)
+- **A basket scarf goes wrong as it stands, and has a perfect repair that a player can enter,** with
+  steps that exist and one waiting point to a step. That's checked each time that a scarf is made,
+  and the search goes on until one passes. What's proved is that the check means this.
+  (pattern_book.stet, puzzles.stet)
+- **A theory is judged by what can be seen.** One with no blanks passes just when it gives the true
+  stripes and count in every order. Otherwise, an order that it gets wrong is found, and is then in
+  the notebook. (theories.stet, workbook.stet)
 - **A failed repair comes with a real example.** The waiting points allow that order, and it either
   misses the wanted scarf and count, or leaves both knitters waiting. (repairs.stet, waits.stet)
 - **A repair that passes can't go wrong.** Every allowed order knits the wanted scarf, and somebody
-  can always move until it's finished, so long as each waiting point names steps that exist. If it's
-  called perfect, it allows every order that would come out right, and if it isn't, its example is
-  such an order that it forbids. (repairs.stet)
+  can always move until it's finished. If it's called perfect, it allows every order that would come
+  out right, and if it isn't, its example is such an order that it forbids. (repairs.stet,
+  workbook.stet)
+- **Progress always fits its puzzle,** whether it's new, read back or changed. Each waiting point names
+  steps that exist, and no step has two. The notebook has only finished orders, each once, and every
+  revealed step is right. Saved progress is taken up just when it fits. (progress.stet, workbook.stet)
+- **A peek reveals a routine as far as its first blank or wrong step,** or all of it if there's none.
+  It corrects that step alone, and counts as one peek. A revealed step can't be marked again.
+  (workbook.stet)
+- **A result is earned, and the best one is kept.** Only a theory or a repair that passes raises it,
+  a repair counts only once the routines are found, and no change to a workbook lowers it.
+  (workbook.stet)
+- **Until the routines are found, a workbook shows only their lengths, and the stripes and count of a
+  finished order,** apart from what a peek or a check of a theory tells. That covers the methods that
+  `keeps_routines_secret` lists, so add any new one there. It leaves out `check_repair`, which the
+  page offers only afterward. (workbook.stet)
+
+Two more rules cover all of the page's handlers, and rest on Stet's experimental model of a page.
+Saved progress is written only by `game.change` and `game.forget`, and a scarf is forgotten only after
+the player has said yes to a question (app.stet). The compiler also checks that only state/game.stet
+fetches a puzzle or opens a workbook (package.stet).
 
 ## What's only tested
 
-- Which stripes and count a run of steps produces, and which scarf a pattern asks for. The proofs
-  about theories and repairs take both as given. The judge is also compared with a slow model.
-- That no order is listed twice, which the tally of orders relies on.
-- That the handmade puzzles go wrong as they stand, have a perfect repair, and show up any one wrong
-  step. A generated puzzle is checked for a perfect repair each time that it's made. That the search
-  for one ends is tested for each pattern, and not for every number.
-- All of the page: that it passes the right things to the rules, hides a trial until its end, and
-  shows the right words, figures and drawings. Saving, two tabs, the keys and a phone's width are
-  tested too.
+- **That a number always gives the same puzzle, and that the search for it ends.**
+  test/every_scarf.stet makes all 9,999 and compares their counts, routines and patterns with the
+  first version's. It runs as native code, and one number is also read back from the page.
+- That each handmade puzzle goes wrong as it stands, has a perfect repair that can be entered, and
+  shows up any one wrong step.
+- That the words for a spoiled scarf are the right ones. It's proved that there are some just when
+  it's spoiled.
+- **Saving.** That `game.change` opens the newest progress and saves it under the right number, even
+  in a tab that hasn't heard of another's save. The browser has no lock, so if two tabs save at almost
+  the same moment, one change can still be lost.
+- **That the page draws nothing secret.** Two scarves that differ only in their routines are played
+  side by side, through every position, and their words, labels and steps' icons are compared.
+- The rest of the page: that it passes the right things to the rules, and shows the right words,
+  figures and drawings. The keys and a phone's width are tested too.
+
+The judge is also compared with a slow model.
 
 ## Choices that the brief left open
 
@@ -64,7 +99,10 @@ These are proved of the functions in rules/, for every call that returns.
 - If a repair can both spoil the scarf and leave the knitters waiting, the waiting is shown first.
 - The notebook lists an order once, and a scarf keeps its best result until you start it over.
 - The routines are in the page's script, so they're secret only from someone who doesn't look.
-- Changing the habits or the generator in pattern_book.stet changes the scarves from 9 on.
+- A scarf whose saved progress doesn't fit starts afresh. A saved result is believed, so someone who
+  edits it by hand can award themselves a rosette.
+- Changing the habits, the generator or what counts as fair would change the scarves from 9 on, and
+  the tests refuse that. Give new scarves new numbers.
 
 ## Stet's parts
 

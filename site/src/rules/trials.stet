@@ -142,6 +142,8 @@ pub fn Setup.room_after(self, order: [Knitter]) -> Room {
   moves = @moves(order)
   for taken, move in moves {
     invariant room.counter == count_after(@start, moves[..taken])
+
+    // After each move, the scarf is the spec's too.
     invariant as_pairs(room.stripes) == stripes_after(@start, moves[..taken])
     invariant every knitter: Knitter {
       room.remembered.of(knitter) == in_mind(knitter, @start, moves[..taken])
