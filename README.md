@@ -67,7 +67,7 @@ These are proved of the functions in rules/, for every call that returns.
   page offers only afterward. (workbook.stet)
 
 Two more rules cover all of the page's handlers, and rest on Stet's experimental model of a page.
-Saved progress is written only by `game.change` and `game.forget`, and a scarf is forgotten only after
+Saved progress is written only by `game.change` and `game.forget`, and the latter is called only after
 the player has said yes to a question (app.stet). The compiler also checks that only state/game.stet
 fetches a puzzle or opens a workbook (package.stet).
 
