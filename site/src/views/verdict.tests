@@ -87,6 +87,31 @@ test "watching an order stops when the player takes over" {
   expect order_in(tab, "#trial") == left_at
 }
 
+// Basil 1–3, Alba 1 is how the forbidden order starts, and it takes Alba past her waiting point.
+fn watch_forbidden_order() -> BrowserTab {
+  tab = open_repair(2)
+  add_waits(tab, "B4<A1")
+  tab.click("Check every order")
+  tab.click("Watch it")
+  wait(3300ms)
+  expect order_in(tab, "#trial") == "Order: Basil 1–3, Alba 1"
+  tab
+}
+
+test "taking over a forbidden order can't spoil a reliable scarf" {
+  tab = watch_forbidden_order()
+  for key in "aaab".chars { tab.press("{key}") }
+  wait(10s)
+  expect shown(tab, ".verdict h4") == "The scarf is reliable!"
+  expect shown(tab, ".report") == "This one matches the pattern."
+}
+
+test "a forbidden order can be stepped through with Undo and Redo" {
+  tab = watch_forbidden_order()
+  for label in ["Undo", "Redo", "Redo"] { tab.click(label) }
+  expect order_in(tab, "#trial") == "Order: Basil 1–3, Alba 1–2"
+}
+
 test "a verdict isn't carried to another scarf" {
   open_repair(1).close()
   tab = open_repair(3)
