@@ -68,12 +68,10 @@ pub fn obeys(order: [Knitter], waits: [Wait]) -> Bool {
 
 // Whether a knitter may have the next turn.
 pub fn can_move(knitter: Knitter, order: [Knitter], setup: Setup, waits: [Wait]) -> Bool {
-  // The player can play just those orders that the judge tries.
-  claim if obeys(order, waits) {
-    every next: Order {
-      if next == order + [knitter] {
-        result == (next.count_of(knitter) <= setup.length(knitter) and obeys(next, waits))
-      }
+  // The player can play just those orders that the judge tries, whatever order they start from.
+  claim every next: Order {
+    if next == order + [knitter] {
+      result == (next.count_of(knitter) <= setup.length(knitter) and obeys(next, waits))
     }
   }
 

@@ -112,6 +112,48 @@ test "a forbidden order can be stepped through with Undo and Redo" {
   expect order_in(tab, "#trial") == "Order: Basil 1–3, Alba 1–2"
 }
 
+table Control | label: Str   | shortcut: Str {
+  move_alba   | "Move Alba"  | "a"
+  move_basil  | "Move Basil" | "b"
+  undo        | "Undo"       | "u"
+  redo        | "Redo"       | "r"
+}
+
+// A none lets the replay go on for a turn.
+type Controls = List<Control?> where it.size <= 12
+type TurnsWatched = Int where 0 <= it <= 8
+
+test "no way of playing goes wrong after a repair has passed" (
+  watched: TurnsWatched,
+  controls: Controls,
+) {
+  set_time_limit(120s)
+  tab = open_repair(2)
+  add_waits(tab, "B4<A1")
+  tab.click("Check every order")
+  tab.click("Watch it")
+  wait(800ms * watched + 100ms)
+
+  for control in controls {
+    if control is some(chosen) { use_control(tab, chosen) } else { wait(800ms) }
+    expect shown(tab, ".report .bad") == ""
+  }
+
+  // Alba goes as early as she's allowed to, which is how this scarf is spoiled.
+  for _ in 0..8 {
+    use_control(tab, if tab.is_disabled("Move Alba") { :move_basil } else { :move_alba })
+    expect shown(tab, ".report .bad") == ""
+  }
+}
+
+// Presses a control's key, which has to do something just when its button is enabled.
+fn use_control(tab: BrowserTab, control: Control) {
+  before = order_in(tab, "#trial")
+  is_enabled = not tab.is_disabled(control.label)
+  tab.press(control.shortcut)
+  expect (order_in(tab, "#trial") != before) == is_enabled
+}
+
 test "a verdict isn't carried to another scarf" {
   open_repair(1).close()
   tab = open_repair(3)
