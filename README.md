@@ -52,6 +52,8 @@ These are proved of the functions in rules/, for every call that returns.
   can always move until it's finished. If it's called perfect, it allows every order that would come
   out right, and if it isn't, its example is such an order that it forbids. (repairs.stet,
   workbook.stet)
+- **A knitter can be moved just when they have a step left, and the whole order so far, with that
+  step, obeys the waiting points.** (waits.stet)
 - **Progress always fits its puzzle,** whether it's new, read back or changed. Each waiting point names
   steps that exist, and no step has two. The notebook has only finished orders, each once, and every
   revealed step is right. Saved progress is taken up just when it fits. (progress.stet, workbook.stet)
@@ -96,6 +98,8 @@ The judge is also compared with a slow model.
   spoiled. So is a good scarf with the wrong final count.
 - The player is told how many steps each routine has. A knitter remembers 0 before their first read.
 - A step has at most one waiting point, and a new one replaces it. Changing them restarts the trial.
+- A reliable repair's example goes past a waiting point. From there it can be watched, or stepped
+  through with Undo and Redo, but the player can't choose who moves.
 - If a repair can both spoil the scarf and leave the knitters waiting, the waiting is shown first.
 - The notebook lists an order once, and a scarf keeps its best result until you start it over.
 - The routines are in the page's script, so they're secret only from someone who doesn't look.

@@ -75,7 +75,9 @@ pub fn can_move(knitter: Knitter, order: [Knitter], setup: Setup, waits: [Wait])
     }
   }
 
-  not setup.has_finished(knitter, order) and not is_waiting(knitter, position_after(order), waits)
+  obeys(order, waits)
+    and not setup.has_finished(knitter, order)
+    and not is_waiting(knitter, position_after(order), waits)
 }
 
 // Adds a waiting point, in place of any other at the same step.

@@ -1,6 +1,7 @@
 // The trial that's being played.
 import ../rules/knitters { Knitter }
 import ../rules/trials { Order, Outcome }
+import ../rules/waits { is_waiting, obeys, position_after }
 import ./game
 
 // The turns that have been taken, followed by any that can be redone.
@@ -10,8 +11,10 @@ var turns_taken: Size = 0
 pub live order: Order = @timeline[..@turns_taken]
 pub live outcome = game.workbook.outcome(@order)
 pub live is_over = @outcome is not none
+pub live is_stuck = is_held(:alba) and is_held(:basil)
 
-pub live is_stuck = not @is_over and not can_move(:alba) and not can_move(:basil)
+// A reliable repair's example goes past a waiting point. It can be watched, but not played on from.
+pub live is_forbidden = not obeys(@order, game.waits)
 
 // During the repair, the whole room can be watched, even what the knitters have in mind.
 pub live open_room = game.open_setup.map(setup => setup.room_after(@order))
@@ -32,15 +35,15 @@ task follow_rules {
 
 pub fn can_move(knitter: Knitter) -> Bool { game.workbook.can_move(knitter, @order, game.waits) }
 
+// Whether a waiting point is keeping a knitter from their next step.
+pub fn is_held(knitter: Knitter) -> Bool {
+  not @is_forbidden and is_waiting(knitter, position_after(@order), game.waits)
+}
+
 pub fn move(knitter: Knitter) {
   if not can_move(knitter) { return }
-  replay.stop()
   if @timeline.get(@turns_taken) != knitter { @timeline = @order + [knitter] }
-  @turns_taken += 1
-  if @is_over and game.stage == :deduce {
-    played = @order
-    game.change(it => it.record(played))
-  }
+  redo()
 }
 
 pub fn undo() {
@@ -48,8 +51,15 @@ pub fn undo() {
   if @turns_taken > 0 { @turns_taken -= 1 }
 }
 
+// Takes the timeline's next turn.
 pub fn redo() {
-  if @timeline.get(@turns_taken) is some(knitter) { move(knitter) }
+  if @turns_taken == @timeline.size { return }
+  replay.stop()
+  @turns_taken += 1
+  if @is_over and game.stage == :deduce {
+    played = @order
+    game.change(it => it.record(played))
+  }
 }
 
 pub fn restart() { show([]) }

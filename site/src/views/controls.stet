@@ -45,7 +45,7 @@ view MoveButton(knitter: Knitter) {
     <small>
       if @steps_left == 0 {
         "finished"
-      } else if not trial.can_move(knitter) {
+      } else if trial.is_held(knitter) {
         "waiting for {knitter.other().title}"
       } else {
         "{@steps_left.with_noun("step", "steps")} left"
@@ -58,6 +58,9 @@ view Report() {
   <p class="report" role="status">
     match trial.outcome {
       none if trial.is_stuck => <b class="bad">"Each is waiting for the other, forever."</b>
+      none if trial.is_forbidden => <span class="muted">
+        "Your waiting points forbid this order. Watch it, or step through with Undo and Redo."
+      </span>
       none if game.stage == :repair => <span class="muted">
         "Nothing is hidden now. Try an order."
       </span>

@@ -2,7 +2,6 @@
 // until the player may see it.
 import ../rules/knitters { Knitter }
 import ../rules/trials { Stripe, turns_of }
-import ../rules/waits { is_waiting, position_after }
 import ../state/game
 import ../state/trial
 import ./scarf { Patch, describe }
@@ -43,7 +42,7 @@ view Seat(knitter: Knitter) {
 }
 
 fn mood(knitter: Knitter) -> Mood {
-  if is_waiting(knitter, position_after(trial.order), game.waits) { return :waiting }
+  if trial.is_held(knitter) { return :waiting }
   outcome = trial.outcome else return :busy
   if outcome == game.wanted { :pleased } else { :dismayed }
 }
@@ -71,7 +70,7 @@ view Thought(knitter: Knitter) {
 
 fn intention(knitter: Knitter) -> Text {
   next = game.open_routine(knitter).get(turns_of(knitter, trial.order)) else return "done"
-  if trial.can_move(knitter) { "next: {next.title}" } else { "waiting" }
+  if trial.is_held(knitter) { "waiting" } else { "next: {next.title}" }
 }
 
 view Backdrop() {

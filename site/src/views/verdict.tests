@@ -106,6 +106,15 @@ test "taking over a forbidden order can't spoil a reliable scarf" {
   expect shown(tab, ".report") == "This one matches the pattern."
 }
 
+test "a forbidden order says that it is, and nobody seems to be waiting in it" {
+  tab = watch_forbidden_order()
+  expect shown(tab, ".report").starts_with("Your waiting points forbid this order.")
+  expect shown(tab, ".mover small, .intention") == "next: Add 1 next: Knit 3 steps left 1 step left"
+  tab.click("Undo")
+  expect shown(tab, ".report") == "Nothing is hidden now. Try an order."
+  expect shown(tab, ".mover small") == "waiting for Basil 1 step left"
+}
+
 test "a forbidden order can be stepped through with Undo and Redo" {
   tab = watch_forbidden_order()
   for label in ["Undo", "Redo", "Redo"] { tab.click(label) }
