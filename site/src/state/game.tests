@@ -29,6 +29,19 @@ test "two tabs on different scarves keep each other's progress" {
   expect scarf_in(tab, ".observed") == "B6 A7 7"
 }
 
+test "one scarf's unreadable progress doesn't take another's rosette with it" {
+  tab = open_repair(1)
+  add_waits(tab, "A4<B1")
+  for label in ["Check every order", "Scarf 2", "Peek at Alba"] { tab.click(label) }
+  text = tab.stored(:local, "two-knitters") else panic("nothing was saved")
+  tab.store(:local, "two-knitters", text.replace(`"peeks":1,`, `"peeks":-1,`))
+  tab.reload()
+  expect shown(tab, ".theory-status") == "8 steps still to mark."
+  tab.click("Peek at Alba")
+  tab.reload()
+  expect shown(tab, "[data-standing=perfect]") == "1"
+}
+
 test "a scarf can be played to the end when nothing can be saved" {
   tab = open_tab("/")
   tab.set_storage_full(true)
