@@ -1,3 +1,4 @@
+import json { Sample }
 import test_tabs { BrowserTab, open_tab }
 import ../views/player { add_waits, open_repair, play, scarf_in, shown }
 
@@ -40,6 +41,40 @@ test "one scarf's unreadable progress doesn't take another's rosette with it" {
   tab.click("Peek at Alba")
   tab.reload()
   expect shown(tab, "[data-standing=perfect]") == "1"
+}
+
+type Field = trials | theory | revealed | peeks | waits | standing
+type FirstThree = Int where 1 <= it <= 3
+
+// A scarf's entry in the saved text, with its routines found.
+fn deduced_entry(scarf: FirstThree) -> json.Tree {
+  found = Progress { ..Progress(puzzle_numbered(scarf).setup), standing: :deduced }
+  json.parse(json.encode((scarf, found))).tree()
+}
+
+test "whatever is saved for one scarf, the others keep their progress" (
+  damaged: FirstThree,
+  field: Field?,
+  junk: Sample,
+) {
+  set_time_limit(120s)
+  var entries = [deduced_entry(1), deduced_entry(2), deduced_entry(3)]
+  if field is some(chosen) {
+    expect entries[damaged - 1].put_at(["1", chosen.name], junk.tree())
+  } else {
+    entries[damaged - 1] = junk.tree()
+  }
+
+  tab = open_tab("/?scarf=4")
+  tab.store(:local, "two-knitters", json.fill(`{"puzzles": ?}`, entries))
+  tab.click("Peek at Alba")
+  tab.reload()
+  expect shown(tab, ".chosen") == "Read"
+  for scarf in 1..=3 {
+    if scarf != damaged {
+      expect tab.attribute("Scarf {scarf}", "data-standing") == "deduced"
+    }
+  }
 }
 
 test "a scarf can be played to the end when nothing can be saved" {
