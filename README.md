@@ -84,7 +84,7 @@ fetches a puzzle or opens a workbook (package.stet).
   it's spoiled.
 - **Saving.** That `game.change` opens the newest progress and saves it under the right number, even
   in a tab that hasn't heard of another's save. The browser has no lock, so if two tabs save at almost
-  the same moment, one change can still be lost.
+  the same moment, one change can still be lost. That damage to one scarf's entry spares the rest.
 - **That the page draws nothing secret.** Two scarves that differ only in their routines are played
   side by side, through every position, and their words, labels and steps' icons are compared.
 - The rest of the page: that it passes the right things to the rules, and shows the right words,
@@ -103,8 +103,8 @@ The judge is also compared with a slow model.
 - If a repair can both spoil the scarf and leave the knitters waiting, the waiting is shown first.
 - The notebook lists an order once, and a scarf keeps its best result until you start it over.
 - The routines are in the page's script, so they're secret only from someone who doesn't look.
-- A scarf whose saved progress doesn't fit starts afresh. A saved result is believed, so someone who
-  edits it by hand can award themselves a rosette.
+- A scarf whose saved progress doesn't fit, or can't be read, starts afresh, and the others keep
+  theirs. A saved result is believed, so someone who edits it by hand can award themselves a rosette.
 - Changing the habits, the generator or what counts as fair would change the scarves from 9 on, and
   the tests refuse that. Give new scarves new numbers.
 

@@ -18,7 +18,22 @@ pub table Stage | title: Str {
 data Saved { puzzles: Map<Int, Progress> = Map() }
 Saved is Json
 
-live saved = storage.slot("two-knitters", Saved {})
+live saved = storage.slot("two-knitters", Saved {}, from_text: try_read_saved)
+
+fn try_read_saved(text: Str) -> Saved? {
+  read_saved(text) catch _ { none }
+}
+
+// Reads each scarf's entry by itself, so that one which can't be read costs only that scarf.
+fn read_saved(text: Str) -> Saved {
+  var found = Saved {}
+  for entry in json.parse(text).at("puzzles").items() {
+    alone = json.try_decode<Saved>(json.fill(`{"puzzles": [?]}`, entry.tree())) else continue
+    for scarf, its_progress in alone.puzzles { found.puzzles[scarf] = its_progress }
+  }
+
+  found
+}
 
 pub live number: PuzzleNumber = number_in_address() else 1
 

@@ -35,12 +35,14 @@ test "one scarf's unreadable progress doesn't take another's rosette with it" {
   add_waits(tab, "A4<B1")
   for label in ["Check every order", "Scarf 2", "Peek at Alba"] { tab.click(label) }
   text = tab.stored(:local, "two-knitters") else panic("nothing was saved")
-  tab.store(:local, "two-knitters", text.replace(`"peeks":1,`, `"peeks":-1,`))
+  damaged = text.replace(`"peeks":1,`, `"peeks":-1,`)
+  tab.store(:local, "two-knitters", damaged)
   tab.reload()
   expect shown(tab, ".theory-status") == "8 steps still to mark."
   tab.click("Peek at Alba")
   tab.reload()
   expect shown(tab, "[data-standing=perfect]") == "1"
+  expect tab.stored(:local, "two-knitters.replaced") == damaged
 }
 
 type Field = trials | theory | revealed | peeks | waits | standing
@@ -50,6 +52,14 @@ type FirstThree = Int where 1 <= it <= 3
 fn deduced_entry(scarf: FirstThree) -> json.Tree {
   found = Progress { ..Progress(puzzle_numbered(scarf).setup), standing: :deduced }
   json.parse(json.encode((scarf, found))).tree()
+}
+
+test "an entry that's null or repeated doesn't hide those after it" {
+  first = each(json.Tree.null, deduced_entry(2))
+  tab = open_tab("/")
+  entries = [first, deduced_entry(2), deduced_entry(3)]
+  tab.store(:local, "two-knitters", json.fill(`{"puzzles": ?}`, entries))
+  expect shown(tab, "[data-standing=deduced]") == "2 3"
 }
 
 test "whatever is saved for one scarf, the others keep their progress" (
