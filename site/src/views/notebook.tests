@@ -38,11 +38,12 @@ test "the basket always has another scarf" {
 }
 
 test "the basket passes over a scarf that has been mended" {
+  from = each(1, 9999)
   tab = open_repair(9)
   for wait in puzzle_numbered(9).proposed_repair() { add_wait(tab, wait) }
   tab.click("Check every order")
   expect shown(tab, ".verdict h4") == "A perfect repair!"
-  tab.click("Scarf 1")
+  tab.visit("/?scarf={from}")
   tab.click("Another from the basket")
   expect shown(tab, "h2") == "10. From the Basket"
 }
