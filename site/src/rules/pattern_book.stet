@@ -79,6 +79,25 @@ fn setup(start: Count, alba: Str, basil: Str) -> Setup {
 
 pub fn number_after(number: Int) -> Int { number % last_number + 1 }
 
+// The next puzzle from the basket that hasn't been mended, so that a player can carry on there.
+pub fn next_unmended(current: PuzzleNumber, mended: Set<Int>) -> Int {
+  claim last_handmade < result <= last_number
+  claim every other in (last_handmade + 1)..=last_number {
+    if other != current and not mended.has(other) { result != current and not mended.has(result) }
+  }
+
+  // None that's still to do is skipped.
+  claim every later in (max(current, last_handmade) + 1)..=last_number {
+    if not mended.has(later) { current < result <= later }
+  }
+
+  for candidate in (max(current, last_handmade) + 1)..=last_number {
+    if not mended.has(candidate) { return candidate }
+  }
+
+  last_handmade + 1
+}
+
 // A number always gives the same puzzle, so that it can be saved, or sent to a friend.
 pub fn puzzle_numbered(number: PuzzleNumber) -> Puzzle {
   // The tests try `is_fair` on each of the handmade ones.

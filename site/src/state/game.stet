@@ -3,7 +3,7 @@ import json { Json }
 import router
 import storage
 import ../rules/knitters { Knitter, Step }
-import ../rules/pattern_book { PuzzleNumber, last_handmade, last_number, puzzle_numbered }
+import ../rules/pattern_book { PuzzleNumber, next_unmended, puzzle_numbered }
 import ../rules/progress { Progress, Standing }
 import ../rules/puzzles { Puzzle }
 import ../rules/trials { Setup }
@@ -84,14 +84,13 @@ pub fn title_and_standing(puzzle_number: PuzzleNumber) -> (Text, Standing) {
   (its_puzzle.title, workbook_for(puzzle_number, its_puzzle).progress.standing)
 }
 
-// The next puzzle from the basket that hasn't been mended, so that a player can carry on there.
 pub fn next_from_basket() -> Int {
-  for candidate in (max(@number, last_handmade) + 1)..=last_number {
-    standing = @saved.value.puzzles.get(candidate)?.standing else :unsolved
-    if standing is :unsolved | :deduced { return candidate }
+  var mended = Set<Int>()
+  for scarf, its_progress in @saved.value.puzzles {
+    if its_progress.standing is :reliable | :perfect { mended.add(scarf) }
   }
 
-  last_handmade + 1
+  next_unmended(@number, mended)
 }
 
 // Changes the progress on the open puzzle, and saves it. It starts from the newest saved progress,
