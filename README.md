@@ -43,6 +43,7 @@ These are proved of the functions in rules/, for every call that returns.
   steps that exist and one waiting point to a step. That's checked each time that a scarf is made,
   and the search goes on until one passes. What's proved is that the check means this.
   (pattern_book.stet, puzzles.stet)
+- **The basket offers another scarf that isn't saved as mended,** if there is one. (pattern_book.stet)
 - **A theory is judged by what can be seen.** One with no blanks passes just when it gives the true
   stripes and count in every order. Otherwise, an order that it gets wrong is found, and is then in
   the notebook. (theories.stet, workbook.stet)

@@ -95,6 +95,11 @@ pub fn next_unmended(current: PuzzleNumber, mended: Set<Int>) -> Int {
     if not mended.has(candidate) { return candidate }
   }
 
+  // After the last number, the basket starts again.
+  for candidate in (last_handmade + 1)..current {
+    if not mended.has(candidate) { return candidate }
+  }
+
   last_handmade + 1
 }
 
