@@ -54,10 +54,11 @@ These are proved of the functions in rules/, for every call that returns.
   out right, and if it isn't, its example is such an order that it forbids. (repairs.stet,
   workbook.stet)
 - **A knitter can be moved just when they have a step left, and the whole order so far, with that
-  step, obeys the waiting points.** (waits.stet)
+  step, obeys the waiting points.** (waits.stet, workbook.stet)
 - **Progress always fits its puzzle,** whether it's new, read back or changed. Each waiting point names
   steps that exist, and no step has two. The notebook has only finished orders, each once, and every
-  revealed step is right. Saved progress is taken up just when it fits. (progress.stet, workbook.stet)
+  revealed step is right. Saved progress that has been read is taken up just when it fits, and
+  new progress is blank. (progress.stet, workbook.stet)
 - **A peek reveals a routine as far as its first blank or wrong step,** or all of it if there's none.
   It corrects that step alone, and counts as one peek. A revealed step can't be marked again.
   (workbook.stet)

@@ -30,6 +30,10 @@ pub fn Progress.new(setup: Setup) -> Progress {
   claim is_sound(result, setup)
   claim result.standing == :unsolved and result.revealed == Pair<Size> { alba: 0, basil: 0 }
 
+  // Nothing of the routines is filled in for the player.
+  claim every knitter: Knitter { result.theory.of(knitter).all(guess => guess is none) }
+  claim result.trials.is_empty() and result.waits.is_empty() and result.peeks == 0
+
   Progress { theory: blank_theory(setup) }
 }
 

@@ -6,7 +6,7 @@ import ./puzzles { Puzzle }
 import ./repairs { Verdict, always_knits, judge, never_sticks }
 import ./theories { supposed_setup, telling_order }
 import ./trials { Order, Outcome, Setup }
-import ./waits { Wait, can_move, with_wait }
+import ./waits { Wait, can_move, obeys, with_wait }
 
 pub type Workbook { setup: Setup, wanted: Outcome, pub readonly progress: Progress }
   claim is_sound(@progress, @setup)
@@ -26,6 +26,7 @@ pub type Workbook { setup: Setup, wanted: Outcome, pub readonly progress: Progre
   }
   claim every method except [guess, peek] { @progress.theory == old @progress.theory }
   claim every method except [add_wait, remove_wait] { @progress.waits == old @progress.waits }
+  claim every method except [record, check_theory] { @progress.trials == old @progress.trials }
   claim every method { (old @progress.trials).is_prefix_of(@progress.trials) }
 
 // Carries on from what was saved, unless that doesn't fit the puzzle.
@@ -47,6 +48,12 @@ pub fn Workbook.is_deduced(self) -> Bool { @progress.standing != :unsolved }
 pub fn Workbook.length(self, knitter: Knitter) -> Size { @setup.length(knitter) }
 
 pub fn Workbook.can_move(self, knitter: Knitter, order: [Knitter], waits: [Wait]) -> Bool {
+  claim every next: Order {
+    if next == order + [knitter] {
+      result == (next.count_of(knitter) <= @setup.routines.of(knitter).size and obeys(next, waits))
+    }
+  }
+
   can_move(knitter, order, @setup, waits)
 }
 
