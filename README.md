@@ -25,6 +25,17 @@ It's written in Stet, whose pages are experimental. It has been tried only in Ch
 In site/src, rules/ has plain functions and their claims, state/ has the vars, and views/ draws. The
 page changes its progress, and learns of the routines, by way of rules/workbook.stet.
 
+## Questions for the owner
+
+- **Should the player be told when saved progress is set aside?** Today the scarf just starts afresh,
+  and so do all of them if the saved text as a whole can't be read.
+- **Is it all right to believe a saved result?** Someone who edits it by hand can award themselves a
+  rosette. The basket also passes over a scarf that's saved as mended, even if that progress no
+  longer fits, since finding out would mean making every such scarf.
+- **Is it worth a new saved layout to keep tabs apart?** If two tabs save within a few milliseconds,
+  one change can be lost, even if they're on different scarves. A record for each scarf would confine
+  that to two tabs on the same one.
+
 ## The rules, and what's proved
 
 These are proved of the functions in rules/, for every call that returns.
@@ -53,8 +64,9 @@ These are proved of the functions in rules/, for every call that returns.
   can always move until it's finished. If it's called perfect, it allows every order that would come
   out right, and if it isn't, its example is such an order that it forbids. (repairs.stet,
   workbook.stet)
-- **A knitter can be moved just when they have a step left, and the whole order so far, with that
-  step, obeys the waiting points.** (waits.stet, workbook.stet)
+- **The player can't choose an order that the waiting points forbid.** A move is offered just when its
+  knitter has a step left, and every turn up to and including it is allowed. (waits.stet,
+  workbook.stet)
 - **Progress always fits its puzzle,** whether it's new, read back or changed. Each waiting point names
   steps that exist, and no step has two. The notebook has only finished orders, each once, and every
   revealed step is right. Saved progress that has been read is taken up just when it fits, and
@@ -85,8 +97,9 @@ fetches a puzzle or opens a workbook (package.stet).
 - That the words for a spoiled scarf are the right ones. It's proved that there are some just when
   it's spoiled.
 - **Saving.** That `game.change` opens the newest progress and saves it under the right number, even
-  in a tab that hasn't heard of another's save. The browser has no lock, so if two tabs save at almost
-  the same moment, one change can still be lost. That damage to one scarf's entry spares the rest.
+  in a tab that hasn't heard of another's save, and that damage to one scarf's entry spares the rest.
+- **That the page plays by the waiting points.** One reliable repair is played at random, with its
+  example, Undo and Redo, and must never go wrong.
 - **That the page draws nothing secret.** Two scarves that differ only in their routines are played
   side by side, through every position, and their words, labels and steps' icons are compared.
 - The rest of the page: that it passes the right things to the rules, and shows the right words,
@@ -106,7 +119,7 @@ The judge is also compared with a slow model.
 - The notebook lists an order once, and a scarf keeps its best result until you start it over.
 - The routines are in the page's script, so they're secret only from someone who doesn't look.
 - A scarf whose saved progress doesn't fit, or can't be read, starts afresh, and the others keep
-  theirs. A saved result is believed, so someone who edits it by hand can award themselves a rosette.
+  theirs.
 - Changing the habits, the generator or what counts as fair would change the scarves from 9 on, and
   the tests refuse that. Give new scarves new numbers.
 
