@@ -25,16 +25,27 @@ It's written in Stet, whose pages are experimental. It has been tried only in Ch
 In site/src, rules/ has plain functions and their claims, state/ has the vars, and views/ draws. The
 page changes its progress, and learns of the routines, by way of rules/workbook.stet.
 
-## Questions for the owner
+## Help for a stuck player
 
-- **Should the player be told when saved progress is set aside?** Today the scarf just starts afresh,
-  and so do all of them if the saved text as a whole can't be read.
-- **Is it all right to believe a saved result?** Someone who edits it by hand can award themselves a
-  rosette. The basket also passes over a scarf that's saved as mended, even if that progress no
-  longer fits, since finding out would mean making every such scarf.
-- **Is it worth a new saved layout to keep tabs apart?** If two tabs save within a few milliseconds,
-  one change can be lost, even if they're on different scarves. A record for each scarf would confine
-  that to two tabs on the same one.
+These are offered until the routines are found. They go by the starting count, the lengths, the
+notebook's results, the revealed steps and the marks, and by nothing secret.
+
+- **What still fits.** A pair of routines fits if it has the right lengths, agrees with the revealed
+  steps, and gives every notebook trial's stripes and count. Any sequence of steps counts, and the
+  marks play no part. The total shows once the notebook has both uninterrupted trials.
+- **A hint** is the first of these that applies. In 2 and 3, Alba's steps come before Basil's, lowest
+  first. A hint is never wrong, a suggested trial is always new, and one from 4 lowers the total.
+  1. An uninterrupted trial is missing, Alba's first.
+  2. A step has a mark that no fitting pair has there.
+  3. A step is blank, and all fitting pairs agree on it.
+  4. An order tells two fitting pairs apart. It's the one with the fewest changes of knitter, and
+     then the first alphabetically.
+  5. No trial can tell any more.
+- **A hint counts once,** and stays until the notebook, marks, peeks or scarf change, or the routines
+  are found. The count is saved with the scarf, and "Start over" clears it.
+- **Watch my theory** plays a notebook trial as a theory with no blanks would, and points out the
+  first difference from the real result. It records nothing. It ends when a mark or the scarf changes,
+  on a peek or a check, or when another trial is started or shown.
 
 ## The rules, and what's proved
 
@@ -119,7 +130,10 @@ The judge is also compared with a slow model.
 - The notebook lists an order once, and a scarf keeps its best result until you start it over.
 - The routines are in the page's script, so they're secret only from someone who doesn't look.
 - A scarf whose saved progress doesn't fit, or can't be read, starts afresh, and the others keep
-  theirs.
+  theirs. If the saved text as a whole can't be read, they all do. The player isn't told.
+- A saved result is believed. Someone who edits it by hand can award themselves a rosette, and the
+  basket passes over a scarf that's saved as mended, even if that progress no longer fits.
+- If two tabs save within a few milliseconds, one change can be lost, even on different scarves.
 - Changing the habits, the generator or what counts as fair would change the scarves from 9 on, and
   the tests refuse that. Give new scarves new numbers.
 
