@@ -176,3 +176,24 @@ proof fn numbers_are_bounded(start: Count, moves: [Move]) {
 
   if moves.size > 0 { numbers_are_bounded(start, moves[..moves.size - 1]) }
 }
+
+// What one routine comes to when nobody interrupts it.
+pub data Solo { rows: List<Count>, count: Count }
+
+pub fn alone(routine: [Step], start: Count) -> Solo {
+  var solo = Solo { rows: [], count: start }, remembered: Count = 0
+  for step in routine {
+    match step {
+      :look => remembered = solo.count
+      :add => remembered += 1
+      :knit => solo.rows.push(remembered)
+      :write => solo.count = remembered
+    }
+  }
+
+  solo
+}
+
+pub fn rows_by(knitter: Knitter, stripes: [Stripe]) -> List<Count> {
+  stripes.filter(stripe => stripe.knitter == knitter).map(stripe => stripe.row)
+}

@@ -1,6 +1,7 @@
 // A puzzle together with the progress on it. Every change that the player makes goes through here,
 // and so does all that they're shown of the routines, which is why `setup` is private.
-import ./knitters { Knitter, Step }
+import ./clues { Clues, Observation }
+import ./knitters { Knitter, Pair, Step }
 import ./progress { Progress, Standing, is_sound }
 import ./puzzles { Puzzle }
 import ./repairs { Verdict, always_knits, judge, never_sticks }
@@ -73,6 +74,17 @@ pub fn Workbook.known_setup(self) -> Setup? {
   claim result == if @progress.standing == :unsolved { none } else { some(@setup) }
 
   if @is_deduced() { @setup } else { none }
+}
+
+// All that the player has been shown, which is what the total and the hints are worked out from.
+pub fn Workbook.clues(self) -> Clues {
+  (routines, revealed) = (@setup.routines, @progress.revealed)
+  Clues {
+    start: @setup.start,
+    lengths: Pair { alba: routines.alba.size, basil: routines.basil.size },
+    revealed: Pair { alba: routines.alba[..revealed.alba], basil: routines.basil[..revealed.basil] },
+    trials: @progress.trials.map(order => Observation { order, outcome: @setup.outcome(order) }),
+  }
 }
 
 // Change the secret routines for any others of the same lengths, and the player can tell only by
