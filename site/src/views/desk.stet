@@ -1,6 +1,7 @@
 // The player's side of the page, with a tab for each half of the puzzle.
 import widgets/tabs
 import ../state/game { Stage }
+import ./hint_panel { HintPanel }
 import ./notebook { Notebook }
 import ./repair_desk { RepairDesk }
 import ./theory { TheoryForm }
@@ -23,6 +24,7 @@ pub view Desk() {
       match game.stage {
         :deduce => {
           <TheoryForm/>
+          if not game.is_deduced { <HintPanel/> }
           <Notebook/>
         }
         :repair => <RepairDesk/>

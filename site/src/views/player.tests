@@ -28,6 +28,20 @@ pub fn open_repair(number: Int, browser: Str = "tab") -> BrowserTab {
   tab
 }
 
+// Opens a scarf, and plays all Alba and then all Basil, and the reverse.
+pub fn open_with_both_trials(number: Int) -> BrowserTab {
+  tab = open_tab("/?scarf={number}")
+  for buttons in [["Move Alba", "Move Basil"], ["Move Basil", "Move Alba"]] {
+    for button in buttons {
+      while not tab.is_disabled(button) { tab.click(button) }
+    }
+
+    tab.click("New trial")
+  }
+
+  tab
+}
+
 // Adds waiting points such as "A3<B1 A4<B3", where Alba's third step comes before Basil's first.
 pub fn add_waits(tab: BrowserTab, waits: Str) {
   for wait in waits_of(waits) { add_wait(tab, wait) }
