@@ -48,6 +48,15 @@ pub fn simplest(orders: [Order]) -> Order? {
   orders.min_by(order => handovers(order))
 }
 
+// Of the orders that pass a slow test, the one that changes knitter least often, and then the first
+// in the alphabet. No later order is tested.
+pub fn simplest_where(orders: [Order], passes: fn(Order) -> Bool) -> Order? {
+  orders.sorted_by(order => rank(order)).first_where(order => passes(order))
+}
+
+// Alba is 0 and Basil is 1, so the turns compare as their initials do.
+pub fn rank(order: [Knitter]) -> (Int, List<Int>) { (handovers(order), order.map(turn => Int(turn))) }
+
 fn handovers(order: [Knitter]) -> Int {
   var count = 0
   for turn in 1..order.size {

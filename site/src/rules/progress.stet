@@ -20,6 +20,7 @@ pub data Progress {
   theory: Theory,
   revealed: Pair<Size> = Pair { alba: 0, basil: 0 },  // How many steps peeking has given away.
   peeks: Size = 0,
+  hints: Size = 0,
   waits: List<Wait> = [],
   standing: Standing = :unsolved,
 }
@@ -33,6 +34,7 @@ pub fn Progress.new(setup: Setup) -> Progress {
   // Nothing of the routines is filled in for the player.
   claim every knitter: Knitter { result.theory.of(knitter).all(guess => guess is none) }
   claim result.trials.is_empty() and result.waits.is_empty() and result.peeks == 0
+  claim result.hints == 0
 
   Progress { theory: blank_theory(setup) }
 }

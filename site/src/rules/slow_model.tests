@@ -1,5 +1,5 @@
-// A slow model of what fits, written from the ticket's words. It works on text such as "RAKW" and
-// "ABBA", tries every pair of routines, and shares no code with the rules.
+// A slow model of what fits and of the hints, written from their rules. It works on text such as
+// "RAKW" and "ABBA", tries every pair of routines, and shares no code with the real thing.
 import ./knitters { Knitter, Step }
 import ./puzzles { Puzzle }
 import ./shorthand { order_of, setup_of }
@@ -55,6 +55,35 @@ pub fn Game.fitting(self) -> List<[Text; 2]>? {
   }
 
   found
+}
+
+// A dot in the marks is a blank.
+pub fn Game.hint(self, marks: [Text; 2]) -> Text {
+  for order in @uninterrupted() {
+    if not @notebook.has(order) { return "missing {order}" }
+  }
+
+  pairs = @fitting() else panic("both trials are there")
+  var ruled_out = List<Text>(), deducible = List<Text>()
+  for who, initial in ["A", "B"] {
+    for index, mark in marks[who].bytes {
+      possible = Set.of(pairs.map(pair => pair[who][index]))
+      if mark != '.' and not possible.has(mark) { ruled_out.push("ruled out {initial}{index + 1}") }
+      if mark == '.' and possible.size == 1 { deducible.push("deducible {initial}{index + 1}") }
+    }
+  }
+
+  if (ruled_out + deducible).first() is some(hint) { return hint }
+  for changes in 0..16 {
+    for order in @orders() {
+      if order.replace("AB", "A B").replace("BA", "B A").words().list().size == changes + 1
+        and Set.of(pairs.map(pair => @play(pair, order))).size > 1 {
+        return "telling {order}"
+      }
+    }
+  }
+
+  "nothing more"
 }
 
 // What follows makes games for the tests, and opens the same game as a real Workbook.

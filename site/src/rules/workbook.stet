@@ -1,6 +1,7 @@
 // A puzzle together with the progress on it. Every change that the player makes goes through here,
 // and so does all that they're shown of the routines, which is why `setup` is private.
 import ./clues { Clues, Observation }
+import ./hints { Hint, next_hint }
 import ./knitters { Knitter, Pair, Step }
 import ./progress { Progress, Standing, is_sound }
 import ./puzzles { Puzzle }
@@ -25,6 +26,7 @@ pub type Workbook { setup: Setup, wanted: Outcome, pub readonly progress: Progre
   claim every method except [peek] {
     @progress.revealed == old @progress.revealed and @progress.peeks == old @progress.peeks
   }
+  claim every method except [take_hint] { @progress.hints == old @progress.hints }
   claim every method except [guess, peek] { @progress.theory == old @progress.theory }
   claim every method except [add_wait, remove_wait] { @progress.waits == old @progress.waits }
   claim every method except [record, check_theory] { @progress.trials == old @progress.trials }
@@ -85,6 +87,21 @@ pub fn Workbook.clues(self) -> Clues {
     revealed: Pair { alba: routines.alba[..revealed.alba], basil: routines.basil[..revealed.basil] },
     trials: @progress.trials.map(order => Observation { order, outcome: @setup.outcome(order) }),
   }
+}
+
+// The hint that's due, until the routines are found.
+fn Workbook.hint(self) -> Hint? {
+  if @is_deduced() { none } else { next_hint(@clues(), @progress.theory) }
+}
+
+// Gives the hint that's due, and counts it.
+pub fn Workbook.take_hint(edit self) -> Hint? {
+  claim result == (old self).hint()
+  claim @progress.hints == old @progress.hints + if result is none { 0 } else { 1 }
+
+  hint = try @hint()
+  @progress.hints += 1
+  hint
 }
 
 // Change the secret routines for any others of the same lengths, and the player can tell only by
