@@ -13,6 +13,7 @@
   --on-knitter: light-dark(#fff, #201b18);
   --good: light-dark(#386b26, #9fd487);
   --bad: light-dark(#a8430f, #ffab78);
+  --hint: light-dark(#a87408, #f2c14e);
 }
 
 html, body { background: var(--paper) }

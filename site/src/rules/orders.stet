@@ -55,7 +55,9 @@ pub fn simplest_where(orders: [Order], passes: fn(Order) -> Bool) -> Order? {
 }
 
 // Alba is 0 and Basil is 1, so the turns compare as their initials do.
-pub fn rank(order: [Knitter]) -> (Int, List<Int>) { (handovers(order), order.map(turn => Int(turn))) }
+pub fn rank(order: [Knitter]) -> (Int, List<Int>) {
+  (handovers(order), order.map(turn => Int(turn)))
+}
 
 fn handovers(order: [Knitter]) -> Int {
   var count = 0

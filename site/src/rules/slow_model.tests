@@ -14,9 +14,8 @@ fn words(letters: Str, length: Int) -> List<Text> {
 }
 
 fn Game.orders(self) -> List<Text> {
-  words("AB", @truth[0].size + @truth[1].size).filter(order => {
-    order.bytes.count(turn => turn == 'A') == @truth[0].size
-  })
+  words("AB", @truth[0].size + @truth[1].size)
+    .filter(order => { order.bytes.count(turn => turn == 'A') == @truth[0].size })
 }
 
 fn Game.uninterrupted(self) -> [Text; 2] {
@@ -48,7 +47,7 @@ pub fn Game.fitting(self) -> List<[Text; 2]>? {
     for basil in words("RAKW", @truth[1].size) {
       pair = [alba, basil]
       if [0, 1].all(who => pair[who].starts_with(@truth[who].first_bytes(@revealed[who])))
-        and @notebook.all(order => @play(pair, order) == @play(@truth, order)) {
+          and @notebook.all(order => @play(pair, order) == @play(@truth, order)) {
         found.push(pair)
       }
     }
@@ -77,7 +76,7 @@ pub fn Game.hint(self, marks: [Text; 2]) -> Text {
   for changes in 0..16 {
     for order in @orders() {
       if order.replace("AB", "A B").replace("BA", "B A").words().list().size == changes + 1
-        and Set.of(pairs.map(pair => @play(pair, order))).size > 1 {
+          and Set.of(pairs.map(pair => @play(pair, order))).size > 1 {
         return "telling {order}"
       }
     }

@@ -84,7 +84,10 @@ pub fn Workbook.clues(self) -> Clues {
   Clues {
     start: @setup.start,
     lengths: Pair { alba: routines.alba.size, basil: routines.basil.size },
-    revealed: Pair { alba: routines.alba[..revealed.alba], basil: routines.basil[..revealed.basil] },
+    revealed: Pair {
+      alba: routines.alba[..revealed.alba],
+      basil: routines.basil[..revealed.basil],
+    },
     trials: @progress.trials.map(order => Observation { order, outcome: @setup.outcome(order) }),
   }
 }

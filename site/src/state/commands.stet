@@ -2,6 +2,7 @@
 import widgets/dialog
 import widgets/shortcuts { Command }
 import ./game
+import ./coach
 import ./repair
 import ./trial
 
@@ -47,5 +48,6 @@ pub action start_over() {
   )
   if not is_sure { return }
   game.forget(number)
+  coach.forget()
   trial.restart()
 }

@@ -45,7 +45,21 @@ test "one scarf's unreadable progress doesn't take another's rosette with it" {
   expect tab.stored(:local, "two-knitters.replaced") == damaged
 }
 
-type Field = trials | theory | revealed | peeks | waits | standing
+test "progress that was saved before there were hints opens intact, with none counted" {
+  tab = open_tab("/")
+  tab.store(
+    :local,
+    "two-knitters",
+    `{"puzzles":[[1,{"trials":[["alba","alba","alba","alba","basil","basil","basil","basil"]],`
+      + `"theory":{"alba":["look","knit",null,null],"basil":[null,null,null,"write"]},`
+      + `"revealed":{"alba":1,"basil":0},"peeks":1,"waits":[],"standing":"unsolved"}]]}`,
+  )
+  tab.reload()
+  expect scarf_in(tab, ".observed") == "A4 B5 5" and shown(tab, ".chosen") == "Read Knit Write"
+  expect tab.is_disabled("Alba 1: Knit") and shown(tab, ".hints-taken") == "0 hints taken"
+}
+
+type Field = trials | theory | revealed | peeks | hints | waits | standing
 type FirstThree = Int where 1 <= it <= 3
 
 // A scarf's entry in the saved text, with its routines found.

@@ -56,6 +56,16 @@ pub fn redo() {
   if @turns_taken == @timeline.size { return }
   replay.stop()
   @turns_taken += 1
+  record_if_over()
+}
+
+// Plays a whole order at once, in place of any trial in progress.
+pub fn run(whole: Order) {
+  show(whole)
+  record_if_over()
+}
+
+fn record_if_over() {
   if @is_over and game.stage == :deduce {
     played = @order
     game.change(it => it.record(played))

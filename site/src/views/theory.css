@@ -11,6 +11,7 @@ footer button { flex: none }
 h4 { color: var(--knitter); font-size: 1rem }
 
 .guess { display: grid; grid-template-columns: 1rem repeat(4, 1fr); gap: 3px; align-items: center }
+.guess.hinted { border-radius: 7px; outline: 3px solid var(--hint); outline-offset: 1px }
 .step-number { color: var(--knitter); font-weight: 700 }
 
 label {

@@ -3,6 +3,7 @@ import icons { Icon }
 import ../rules/knitters { Knitter, Step }
 import ../state/deduction
 import ../state/game
+import ../state/coach
 import ./step_icon { StepIcon }
 
 pub view TheoryForm() {
@@ -53,7 +54,16 @@ view Guesses(knitter: Knitter) {
 }
 
 view Guess(knitter: Knitter, index: Size, guess: Step?, is_known: Bool) {
-  <div class="guess" role="radiogroup" aria-label="{knitter.title}'s step {index + 1}">
+  live is_hinted = coach.showing is some(hint) and hint.named_step() == (knitter, index)
+
+  <div
+    class="guess"
+    class.hinted={@is_hinted}
+    id="guess-{knitter.name}-{index}"
+    tabindex="-1"
+    role="radiogroup"
+    aria-label="{knitter.title}'s step {index + 1}"
+  >
     <span class="step-number">"{index + 1}"</span>
     for step in Step.all {
       <label class.chosen={guess == step} class.known={is_known}>

@@ -55,6 +55,7 @@ view Reliable(ruled_out: Order) {
 view Perfect() {
   live trials = game.progress.trials.size.with_noun("trial", "trials")
   live peeks = game.progress.peeks.with_noun("peek", "peeks")
+  live hints = game.progress.hints.with_noun("hint", "hints")
 
   <div class="spread">
     <Rosette/>
@@ -62,7 +63,7 @@ view Perfect() {
       <h4 class="good">"A perfect repair!"</h4>
       <p class="finding">
         "The scarf always comes out right, and nobody waits without need. "
-        "It took you {@trials} and {@peeks}."
+        "It took you {@trials}, {@peeks} and {@hints}."
       </p>
     </hgroup>
     <NextScarf/>

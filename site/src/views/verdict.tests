@@ -37,7 +37,7 @@ test "a reliable repair can be made perfect, and the best result is kept" {
 
   add_waits(tab, "B3<A1 B4<A3")
   tab.click("Check every order")
-  expect shown(tab, ".finding").ends_with("It took you 0 trials and 8 peeks.")
+  expect shown(tab, ".finding").ends_with("It took you 0 trials, 8 peeks and 0 hints.")
   wait(2s)
   expect shown(tab, ".report") == "This one matches the pattern."
 
