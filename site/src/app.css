@@ -26,7 +26,8 @@ main { display: grid; grid-template-columns: minmax(0, 1fr); gap: 1.25rem; align
   main { grid-template-columns: repeat(2, minmax(0, 1fr)) }
 }
 
-/* The knitters stay in view beside a long notebook, if the window is tall enough for them. */
+/* The knitters stay in view beside a long notebook, if the window is tall enough for them. A watched
+   theory takes more room, and its end could be stuck out of sight. */
 @media (min-width: 62rem) and (min-height: 41rem) {
-  .play { position: sticky; top: 0.75rem }
+  .play:not(.rehearsing) { position: sticky; top: 0.75rem }
 }

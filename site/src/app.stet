@@ -6,11 +6,13 @@ import widgets/toasts
 import widgets/tooltips
 import ./state/commands
 import ./state/game
+import ./state/rehearsal
 import ./views/controls { Controls }
 import ./views/desk { Desk }
 import ./views/help { Help }
 import ./views/parlor { Parlor }
 import ./views/picker { Picker }
+import ./views/rehearsal_panel { RehearsalPanel }
 import ./views/scarf { Scarf, Stitches }
 
 const config = site.Config { base: "./" }
@@ -28,12 +30,16 @@ view Page() {
   >
     <Masthead/>
     <main>
-      <div class="play">
+      <div class="play" class.rehearsing={rehearsal.is_on}>
         <Brief/>
-        <section class="panel" id="trial" aria-label="Trial">
-          <Parlor/>
-          <Controls/>
-        </section>
+        if rehearsal.current is some(watched) {
+          <RehearsalPanel watched={watched}/>
+        } else {
+          <section class="panel" id="trial" aria-label="Trial">
+            <Parlor/>
+            <Controls/>
+          </section>
+        }
       </div>
       <Desk/>
     </main>

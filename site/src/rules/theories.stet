@@ -1,7 +1,7 @@
 // The player's theory of the two routines, and how it's compared with the truth.
 import ./knitters { Knitter, Pair, Routine, Step, max_steps }
 import ./orders { all_orders, simplest }
-import ./trials { Order, Setup }
+import ./trials { Order, Outcome, Setup }
 
 // A guess at each step, or none where the player hasn't made one yet.
 pub type Theory = Pair<List<Step?>>
@@ -52,4 +52,28 @@ pub fn telling_order(truth: Setup, guess: Setup) -> Order? {
   }
 
   simplest(all_orders(truth).filter(order => truth.outcome(order) != guess.outcome(order)))
+}
+
+// Where a theory's scarf first parts from the real one. Stripes are counted from 0.
+pub type Difference = wrong_stripe(Size) | missing_stripe(Size) | extra_stripe(Size) | wrong_count
+
+pub fn first_difference(predicted: Outcome, real: Outcome) -> Difference? {
+  spec ours = predicted.stripes
+  spec theirs = real.stripes
+  claim match result {
+    none => predicted == real
+    some(:wrong_stripe(at)) =>
+      at < ours.size and at < theirs.size and ours[..at] == theirs[..at] and ours[at] != theirs[at]
+    some(:missing_stripe(at)) => at < theirs.size and ours == theirs[..at]
+    some(:extra_stripe(at)) => at < ours.size and ours[..at] == theirs
+    some(:wrong_count) => ours == theirs and predicted.count != real.count
+  }
+
+  for at, stripe in predicted.stripes {
+    if at == real.stripes.size { return :extra_stripe(at) }
+    if stripe != real.stripes[at] { return :wrong_stripe(at) }
+  }
+
+  if predicted.stripes.size < real.stripes.size { return :missing_stripe(predicted.stripes.size) }
+  if predicted.count != real.count { :wrong_count } else { none }
 }

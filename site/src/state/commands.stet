@@ -3,10 +3,11 @@ import widgets/dialog
 import widgets/shortcuts { Command }
 import ./game
 import ./coach
+import ./rehearsal
 import ./repair
 import ./trial
 
-pub type Action = move_alba | move_basil | undo | redo | new_trial | cancel_pick | help
+pub type Action = move_alba | move_basil | undo | redo | new_trial | cancel | help
 
 // As a constant, this would need a proof of each key's spelling for the claims in app.stet.
 pub live commands: List<Command<Action>> = [
@@ -15,7 +16,7 @@ pub live commands: List<Command<Action>> = [
   Command { id: :undo, label: "Undo a step", keys: "u" },
   Command { id: :redo, label: "Redo a step", keys: "r" },
   Command { id: :new_trial, label: "New trial", keys: "n" },
-  Command { id: :cancel_pick, label: "Drop a half-made wait", keys: "escape" },
+  Command { id: :cancel, label: "Stop watching, or drop a half-made wait", keys: "escape" },
   Command { id: :help, label: "How to play", keys: "?" },
 ]
 
@@ -27,10 +28,10 @@ pub fn run(chosen: Action) {
   match chosen {
     :move_alba => trial.move(:alba)
     :move_basil => trial.move(:basil)
-    :undo => trial.undo()
-    :redo => trial.redo()
+    :undo => if rehearsal.is_on { rehearsal.step_back() } else { trial.undo() }
+    :redo => if rehearsal.is_on { rehearsal.step_forward() } else { trial.redo() }
     :new_trial => trial.restart()
-    :cancel_pick => repair.cancel_pick()
+    :cancel => if rehearsal.is_on { rehearsal.leave() } else { repair.cancel_pick() }
     :help => @is_help_open = true
   }
 }

@@ -3,6 +3,7 @@ import ../rules/knitters { Knitter }
 import ../rules/trials { Order, Outcome }
 import ../rules/waits { is_waiting, obeys, position_after }
 import ./game
+import ./rehearsal
 
 // The turns that have been taken, followed by any that can be redone.
 pub var timeline: Order = []
@@ -33,7 +34,9 @@ task follow_rules {
   restart()
 }
 
-pub fn can_move(knitter: Knitter) -> Bool { game.workbook.can_move(knitter, @order, game.waits) }
+pub fn can_move(knitter: Knitter) -> Bool {
+  not rehearsal.is_on and game.workbook.can_move(knitter, @order, game.waits)
+}
 
 // Whether a waiting point is keeping a knitter from their next step.
 pub fn is_held(knitter: Knitter) -> Bool {
@@ -76,6 +79,7 @@ pub fn restart() { show([]) }
 
 // Jumps to the end of an order.
 pub fn show(shown: Order) {
+  rehearsal.end()
   replay.stop()
   @timeline = shown
   @turns_taken = shown.size

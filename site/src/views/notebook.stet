@@ -3,6 +3,7 @@ import icons { Icon }
 import ../rules/trials { Order }
 import ../state/deduction
 import ../state/game
+import ../state/rehearsal
 import ../state/trial
 import ./scarf { Scarf }
 import ./timeline { Timeline }
@@ -24,13 +25,23 @@ pub view Notebook() {
 }
 
 view Entry(number: Int, order: Order) {
-  <li class="entry" aria-current={order == trial.order}>
+  <li class="entry" aria-current={order == (rehearsal.current?.order else trial.order)}>
     <button class="icon small" aria-label="Show trial {number}" on.click={trial.show(order)}>
       "{number}"
     </button>
     <div class="order"><Timeline order={order} taken={order.size} scale={0.8}/></div>
     if game.workbook.outcome(order) is some(outcome) {
       <div class="observed"><Scarf outcome={outcome}/></div>
+    }
+    if deduction.supposed is not none and not game.is_deduced {
+      <button
+        class="small watch"
+        id="watch-{number}"
+        aria-label="Watch my theory on trial {number}"
+        on.click={rehearsal.begin(number)}
+      >
+        <Icon name={icons.play}/>"Watch my theory"
+      </button>
     }
     if deduction.wrong_prediction(order) is some(predicted) {
       <div class="predicted bad">

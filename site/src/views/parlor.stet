@@ -1,19 +1,26 @@
 // The room where the trial is played. What's under the cozy and behind the curtains isn't drawn
 // until the player may see it.
 import ../rules/knitters { Knitter }
-import ../rules/trials { Stripe, turns_of }
+import ../rules/trials { Order, Outcome, Room, Stripe, turns_of }
 import ../state/game
+import ../state/rehearsal
 import ../state/trial
 import ./scarf { Patch, describe }
 import ./sitter { Mood, Sitter }
 
 const scarf_width = 90
 const stripe_height = 36
+const stripes_that_fit = 4
+
+// While the player's theory is being watched, the room shows that in place of the trial.
+live played: Order = rehearsal.current?.played() else trial.order
+live open_room: Room? = rehearsal.current?.room() else trial.open_room
+live in_view: Outcome? = rehearsal.current?.so_far() else trial.in_view
 
 pub view Parlor() {
   <svg
     class="parlor"
-    class.unveiled={trial.in_view is not none}
+    class.unveiled={@in_view is not none}
     viewBox="-320 0 640 320"
     role="img"
     aria-label={description()}
@@ -21,7 +28,7 @@ pub view Parlor() {
     <Backdrop/>
     <Counter/>
     <g transform="translate(0 96)">
-      if trial.in_view is some(seen) { <HangingScarf stripes={seen.stripes}/> }
+      if @in_view is some(seen) { <HangingScarf stripes={seen.stripes}/> }
       <Curtains/>
     </g>
     for knitter in Knitter.all { <Seat knitter={knitter}/> }
@@ -30,18 +37,19 @@ pub view Parlor() {
 }
 
 fn description() -> Text {
-  seen = trial.in_view else return "Alba and Basil, with their counter and scarf covered."
-  describe(seen)
+  seen = @in_view else return "Alba and Basil, with their counter and scarf covered."
+  if rehearsal.is_on { "Your theory so far. {describe(seen)}" } else { describe(seen) }
 }
 
 view Seat(knitter: Knitter) {
   <g transform="translate({if knitter == :alba { -212 } else { 212 }} 296)">
-    <Sitter knitter={knitter} mood={mood(knitter)} steps_taken={turns_of(knitter, trial.order)}/>
+    <Sitter knitter={knitter} mood={mood(knitter)} steps_taken={turns_of(knitter, @played)}/>
     <Thought knitter={knitter}/>
   </g>
 }
 
 fn mood(knitter: Knitter) -> Mood {
+  if rehearsal.is_on { return :busy }
   if trial.is_held(knitter) { return :waiting }
   outcome = trial.outcome else return :busy
   if outcome == game.wanted { :pleased } else { :dismayed }
@@ -55,10 +63,10 @@ view Thought(knitter: Knitter) {
     <circle cx={@inward * 48} cy="-209" r="6"/>
     <g transform="translate({@inward * 76} -246)">
       <ellipse rx="42" ry="31"/>
-      if trial.open_room is some(room) {
-        has_started = trial.order.has(knitter)
+      if @open_room is some(room) {
+        has_number = @played.has(knitter) or rehearsal.is_on
         <text class="remembered" y="3">
-          if has_started { "{room.remembered.of(knitter)}" } else { "…" }
+          if has_number { "{room.remembered.of(knitter)}" } else { "…" }
         </text>
         <text class="intention" y="17">{intention(knitter)}</text>
       } else {
@@ -69,7 +77,8 @@ view Thought(knitter: Knitter) {
 }
 
 fn intention(knitter: Knitter) -> Text {
-  next = game.open_routine(knitter).get(turns_of(knitter, trial.order)) else return "done"
+  routine = rehearsal.current?.supposed.routines.of(knitter) else game.open_routine(knitter)
+  next = routine.get(turns_of(knitter, @played)) else return "done"
   if trial.is_held(knitter) { "waiting" } else { "next: {next.title}" }
 }
 
@@ -87,7 +96,7 @@ view Counter() {
     <rect class="brass" x="-7" y="22" width="14" height="12" rx="3"/>
     <rect class="brass" x="-34" y="30" width="68" height="46" rx="10"/>
     <rect class="dial" x="-26" y="37" width="52" height="32" rx="5"/>
-    if trial.in_view is some(seen) { <text y="62">"{seen.count}"</text> }
+    if @in_view is some(seen) { <text y="62">"{seen.count}"</text> }
   </g>
   <g class="cozy">
     <circle cy="14" r="7"/>
@@ -100,7 +109,10 @@ view Counter() {
 }
 
 view HangingScarf(stripes: [Stripe]) {
-  <g class="hanging-scarf" transform="translate({-scarf_width / 2} 0)">
+  // A theory can knit far more rows than any pattern has.
+  live scale = F64(stripes_that_fit) / F64(max(stripes.size, stripes_that_fit))
+
+  <g class="hanging-scarf" transform="scale({@scale}) translate({-scarf_width / 2} 0)">
     if not stripes.is_empty() {
       for x in 5..scarf_width by 8 {
         <path class="fringe" d="M{x} {stripes.size * stripe_height}v10"/>
@@ -130,7 +142,7 @@ view Curtains() {
 view Yarn() {
   <path class="strand" d="M-212 204C-170 320 -90 300 0 296C90 300 170 320 212 204"/>
   <g transform="translate(0 290)">
-    <g class="ball" style.rotate="{trial.order.size * 40}deg">
+    <g class="ball" style.rotate="{@played.size * 40}deg">
       <circle r="21"/>
       <path d="M-18 -10q20 0 32 24M-20 1q15 1 24 19M-10 -18q19 4 30 22M-15 13l6 -8M8 -19l-4 6"/>
     </g>

@@ -1,5 +1,5 @@
 // What a player does and reads, for the page tests to share.
-import test_tabs { BrowserTab, css, open_tab }
+import test_tabs { BrowserTab, css, open_tab, wait }
 import ../rules/knitters { routine }
 import ../rules/shorthand { waits_of }
 import ../rules/waits { Wait }
@@ -63,4 +63,10 @@ pub fn shown(tab: BrowserTab, selector: Str) -> Text { tab.texts(css(selector)).
 // The scarf inside an element, as its stripes and then its count, as in "A4 B5 5".
 pub fn scarf_in(tab: BrowserTab, selector: Str) -> Text {
   shown(tab, "{selector} .patch, {selector} .final-count b")
+}
+
+// Whether an element begins on a screen that's 700 high, once any scrolling is over.
+pub fn is_on_screen(tab: BrowserTab, selector: Str) -> Bool {
+  wait(1s)
+  0.0 <= tab.bounding_box(css(selector)).y < 650.0
 }

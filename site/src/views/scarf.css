@@ -2,6 +2,11 @@
 .scarf svg { min-width: 0 }
 .fringe { stroke: #c2a574; stroke-width: 2; stroke-linecap: round }
 
+.loose-scarf { display: flex; align-items: center; justify-content: space-between; gap: 0.5rem }
+.loose-scarf > div { display: flex; flex-wrap: wrap; gap: 4px }
+.loose-scarf svg { height: 2.2rem; border-radius: 3px }
+.ringed { outline: 3px solid var(--bad); outline-offset: 1px }
+
 .final-count {
   display: grid;
   flex: none;

@@ -20,8 +20,26 @@ pub view Scarf(outcome: Outcome) {
         </g>
       }
     </svg>
-    <span class="final-count"><small>"count"</small><b>"{outcome.count}"</b></span>
+    <FinalCount count={outcome.count}/>
   </div>
+}
+
+// A scarf whose stripes run on to another line when there are many, and of which one can be ringed.
+pub view LooseScarf(outcome: Outcome, ringed_stripe: Size?, is_count_ringed: Bool) {
+  <div class="loose-scarf" role="img" aria-label={describe(outcome)}>
+    <div>
+      for i, stripe in outcome.stripes key i {
+        <svg viewBox="0 0 {stripe_width} {scarf_height}" class.ringed={ringed_stripe == i}>
+          <Patch stripe={stripe} width={stripe_width} height={scarf_height}/>
+        </svg>
+      }
+    </div>
+    <FinalCount count={outcome.count} class.ringed={is_count_ringed}/>
+  </div>
+}
+
+view FinalCount(count: Int, ...span) {
+  <span class="final-count" ...><small>"count"</small><b>"{count}"</b></span>
 }
 
 pub fn describe(outcome: Outcome) -> Text {

@@ -1,5 +1,5 @@
 // An order, drawn as beads on a thread that runs between Alba's lane and Basil's.
-import ../rules/knitters { Knitter }
+import ../rules/knitters { Knitter, Pair, Routine, Step }
 import ../rules/trials { Order, turns_of }
 import ../state/game
 import ./step_icon { StepIcon }
@@ -7,8 +7,10 @@ import ./step_icon { StepIcon }
 const label_width = 18
 const spacing = 26
 
-// The beads after the first `taken` are drawn as still to come.
-pub view Timeline(order: Order, taken: Size, scale: F64 = 1.0) {
+// The beads after the first `taken` are drawn as still to come. They show the steps of the
+// `supposed` routines if there are any, and otherwise what's known of the true ones.
+pub view Timeline(order: Order, taken: Size, scale: F64 = 1.0, supposed: Pair<Routine>? = none) {
+  live routines = supposed else game.open_setup?.routines
   live turns = game.workbook.length(:alba) + game.workbook.length(:basil)
   live width = label_width + @turns * spacing
 
@@ -30,17 +32,19 @@ pub view Timeline(order: Order, taken: Size, scale: F64 = 1.0) {
       <line x1={turn_x(turn - 1)} y1={from} x2={turn_x(turn)} y2={to}/>
     }
     for turn, knitter in order key turn {
+      step = turns_of(knitter, order[..turn])
+      kind = if @routines is some(known) { known.of(knitter).get(step) } else { none }
       <g transform="translate({turn_x(turn)} {lane_y(knitter)})">
-        <Bead knitter={knitter} step={turns_of(knitter, order[..turn])} is_taken={turn < taken}/>
+        <Bead knitter={knitter} step={step} kind={kind} is_taken={turn < taken}/>
       </g>
     }
   </svg>
 }
 
-view Bead(knitter: Knitter, step: Size, is_taken: Bool) {
+view Bead(knitter: Knitter, step: Size, kind: Step?, is_taken: Bool) {
   <g class="bead by-{knitter.name}" class.taken={is_taken}>
     <circle r="11.5"/>
-    if game.open_routine(knitter).get(step) is some(known) {
+    if kind is some(known) {
       <StepIcon step={known} x="-7" y="-7" width="14" height="14"/>
     } else {
       <text y="4.5">"{step + 1}"</text>

@@ -1,5 +1,5 @@
 import test_tabs { BrowserTab, css, wait }
-import ./player { add_waits, open_repair, order_in, scarf_in, shown }
+import ./player { add_waits, is_on_screen, open_repair, order_in, scarf_in, shown }
 
 with test_tabs
 
@@ -62,11 +62,6 @@ test "on a phone, the largest scarf fits, and each result is scrolled into view"
   tab.click("On to the basket")
   expect is_on_screen(tab, "h2")
   expect not tab.overflows_horizontally(css("html"))
-}
-
-fn is_on_screen(tab: BrowserTab, selector: Str) -> Bool {
-  wait(1s)
-  0.0 <= tab.bounding_box(css(selector)).y < 650.0
 }
 
 test "watching an order stops when the player takes over" {
