@@ -40,6 +40,12 @@ test "nobody moves while the help is open" {
   expect order_in(tab, "#trial") == "Order: Basil 1"
 }
 
+test "the help explains what's there for a stuck player" {
+  tab = open_tab("/")
+  tab.click("How to play")
+  expect shown(tab, ".help p b") == "What still fits Hint Run it Watch my theory"
+}
+
 test "starting over asks first, and forgets only the open scarf" {
   open_repair(2).close()
   tab = open_repair(1)

@@ -29,6 +29,26 @@ pub view Help() {
       "Every trial starts from the same count. Each routine works if it's left alone, so you'll "
       "learn most by interrupting. Try the same trial twice, with the interruption one step later."
     </p>
+    <h3>"If you're stuck"</h3>
+    <p>
+      <b>"What still fits"</b> " counts the pairs of routines, however odd, that have the right "
+      "lengths, agree with your peeks, and give every result in your notebook. Your marks play no "
+      "part. It needs both uninterrupted trials: all Alba and then all Basil, and the reverse."
+    </p>
+    <p>
+      <b>"Hint"</b> " goes only by what you've seen, and never says what a step is. It gives the "
+      "first of these that it can: an uninterrupted trial that's missing, a mark that's ruled out, "
+      "a blank step that can be worked out, or a trial that will narrow things down. Otherwise no "
+      "trial can tell you more. " <b>"Run it"</b> " plays a suggested trial, in place of any that "
+      "you've begun. A hint stays until your notebook, marks or peeks change, and counts once."
+    </p>
+    <p>
+      <b>"Watch my theory"</b> " appears beside each trial once every step is marked. It plays "
+      "that trial as your theory would, and points out where it first differs from the real one. "
+      "You can pause, step back and forward (U and R), and leave (Escape), but not choose who "
+      "moves. It records nothing and isn't a hint. A new mark, a peek, a check or another trial "
+      "ends it."
+    </p>
     <h3>"Mend the scarf"</h3>
     <p>
       "A waiting point holds one knitter before a step until the other has finished one of theirs. "

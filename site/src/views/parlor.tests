@@ -1,5 +1,5 @@
 import test_tabs { BrowserTab, css, open_tab }
-import ../rules/knitters { Step }
+import ../rules/knitters { Step, routine }
 import ./player { mark, play, shown }
 
 with test_tabs
@@ -67,4 +67,27 @@ test "two pairs of routines look the same, unless a finished trial's stripes or 
   }
 
   expect (looks(twins[0]) == looks(twins[1])) == ends_the_same
+}
+
+test "two pairs of routines get the same total, hints and watched theory from the same results" {
+  set_time_limit(120s)
+  twins = open_twins()
+  for label in ["Hint", "Run it", "Hint", "Run it", "Hint", "Peek at Alba", "Hint"] {
+    for tab in twins { tab.click(label) }
+    expect looks(twins[0]) == looks(twins[1])
+  }
+
+  // This theory is right for the first twin, and wrong for the second.
+  for tab in twins {
+    for i, step in routine("AWK") { tab.click("Alba {i + 2}: {step.title}") }
+    mark(tab, "", "RAWKW")
+    for label in ["Hint", "Watch my theory on trial 2", "Pause"] { tab.click(label) }
+  }
+
+  for _ in 0..9 {
+    for tab in twins { tab.click("Step forward") }
+    expect looks(twins[0]) == looks(twins[1])
+  }
+
+  expect shown(twins[1], ".conclusion") == "Your theory and the real trial agree."
 }
