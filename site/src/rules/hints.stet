@@ -1,7 +1,7 @@
 // Which hint to give. It's chosen from the clues and the marks, and never from the true routines.
-import ./clues { Clues }
+import ./clues { Clues, fits }
 import ./knitters { Knitter, Pair, Routine }
-import ./orders { interleavings, simplest_where }
+import ./orders { interleavings, is_simpler, simplest_where }
 import ./theories { Theory }
 import ./trials { Order }
 
@@ -25,8 +25,79 @@ pub fn Hint.named_step(self) -> (Knitter, Size)? {
   }
 }
 
+pub spec fn is_ruled_out(knitter: Knitter, index: Int, theory: Theory, clues: Clues) -> Bool {
+  theory.of(knitter).get(index) is some(some(mark)) and every pair: Pair<Routine> {
+    if fits(pair, clues) { pair.of(knitter).get(index) != mark }
+  }
+}
+
+pub spec fn is_deducible(knitter: Knitter, index: Int, theory: Theory, clues: Clues) -> Bool {
+  theory.of(knitter).get(index) is some(none) and every one: Pair<Routine> {
+    every other: Pair<Routine> {
+      if fits(one, clues) and fits(other, clues) {
+        one.of(knitter).get(index) == other.of(knitter).get(index)
+      }
+    }
+  }
+}
+
+pub spec fn is_telling(order: Order, clues: Clues) -> Bool {
+  clues.is_complete(order) and any one: Pair<Routine> {
+    any other: Pair<Routine> {
+      fits(one, clues)
+        and fits(other, clues)
+        and clues.would_give(one, order) != clues.would_give(other, order)
+    }
+  }
+}
+
+// Whether a hint is true, and says something worth saying.
+pub spec fn applies(hint: Hint, theory: Theory, clues: Clues) -> Bool {
+  match hint {
+    :missing_trial(order) => (order == clues.uninterrupted(:alba)
+        or order == clues.uninterrupted(:basil))
+      and not clues.has_tried(order)
+    :ruled_out(knitter, index) => is_ruled_out(knitter, index, theory, clues)
+    :deducible(knitter, index) => is_deducible(knitter, index, theory, clues)
+    :telling_trial(order) => is_telling(order, clues)
+    :nothing_more => true
+  }
+}
+
+spec fn rule_number(hint: Hint) -> Int {
+  match hint {
+    :missing_trial(_) => 1
+    :ruled_out(_, _) => 2
+    :deducible(_, _) => 3
+    :telling_trial(_) => 4
+    :nothing_more => 5
+  }
+}
+
+// Whether one hint is to be given ahead of a different one, if both apply.
+spec fn comes_before(one: Hint, other: Hint, clues: Clues) -> Bool {
+  match (one, other) {
+    (:missing_trial(order), :missing_trial(_)) => order == clues.uninterrupted(:alba)
+    (:ruled_out(knitter, index), :ruled_out(whose, later)) =>
+      is_no_later((knitter, index), (whose, later))
+    (:deducible(knitter, index), :deducible(whose, later)) =>
+      is_no_later((knitter, index), (whose, later))
+    (:telling_trial(order), :telling_trial(later)) => is_simpler(order, later)
+    else => rule_number(one) < rule_number(other)
+  }
+}
+
+// Alba's steps come before Basil's, lowest first.
+spec fn is_no_later(one: (Knitter, Size), other: (Knitter, Size)) -> Bool {
+  if one.0 == other.0 { one.1 <= other.1 } else { one.0 == :alba }
+}
+
 pub fn next_hint(clues: Clues, theory: Theory) -> Hint {
   require theory.alba.size == clues.lengths.alba and theory.basil.size == clues.lengths.basil
+  claim applies(result, theory, clues)
+  claim every other: Hint {
+    if applies(other, theory, clues) { other == result or comes_before(result, other, clues) }
+  }
 
   pairs = clues.fitting_pairs() else {
     alba_first = clues.uninterrupted(:alba)
@@ -34,31 +105,91 @@ pub fn next_hint(clues: Clues, theory: Theory) -> Hint {
     return :missing_trial(clues.uninterrupted(:basil))
   }
 
-  for knitter in Knitter.all {
-    for index, mark in theory.of(knitter) {
-      if mark is some(step) and pairs.all(pair => pair.of(knitter)[index] != step) {
-        return :ruled_out(knitter, index)
+  if first_ruled_out(theory, pairs, clues) is some((knitter, index)) {
+    return :ruled_out(knitter, index)
+  }
+
+  if first_deducible(theory, pairs, clues) is some((knitter, index)) {
+    return :deducible(knitter, index)
+  }
+
+  if simplest_telling(pairs, clues) is some(order) { :telling_trial(order) } else { :nothing_more }
+}
+
+spec fn are_those_that_fit(pairs: [Pair<Routine>], clues: Clues) -> Bool {
+  every pair: Pair<Routine> { pairs.has(pair) == fits(pair, clues) }
+}
+
+fn first_ruled_out(theory: Theory, pairs: [Pair<Routine>], clues: Clues) -> (Knitter, Size)? {
+  proved require are_those_that_fit(pairs, clues)
+  claim if result is some((knitter, index)) { is_ruled_out(knitter, index, theory, clues) }
+  claim every whose: Knitter {
+    every later: Size {
+      if is_ruled_out(whose, later, theory, clues) {
+        result is some(step) and is_no_later(step, (whose, later))
       }
     }
   }
 
   for knitter in Knitter.all {
     for index, mark in theory.of(knitter) {
-      if mark is none and agree_on_step(pairs, knitter, index) { return :deducible(knitter, index) }
+      if mark is some(step) and pairs.all(pair => pair.of(knitter)[index] != step) {
+        return (knitter, index)
+      }
+    }
+  }
+
+  none
+}
+
+fn first_deducible(theory: Theory, pairs: [Pair<Routine>], clues: Clues) -> (Knitter, Size)? {
+  proved require are_those_that_fit(pairs, clues)
+  claim if result is some((knitter, index)) { is_deducible(knitter, index, theory, clues) }
+  claim every whose: Knitter {
+    every later: Size {
+      if is_deducible(whose, later, theory, clues) {
+        result is some(step) and is_no_later(step, (whose, later))
+      }
+    }
+  }
+
+  for knitter in Knitter.all {
+    for index, mark in theory.of(knitter) {
+      if mark is none and agree_on_step(pairs, knitter, index) { return (knitter, index) }
+    }
+  }
+
+  none
+}
+
+fn simplest_telling(pairs: [Pair<Routine>], clues: Clues) -> Order? {
+  proved require are_those_that_fit(pairs, clues)
+  claim if result is some(order) { is_telling(order, clues) }
+  claim every other: Order {
+    if is_telling(other, clues) {
+      result is some(order) and (order == other or is_simpler(order, other))
     }
   }
 
   orders = interleavings(clues.lengths.alba, clues.lengths.basil)
-  :telling_trial(
-    simplest_where(orders, order => tells_apart(order, pairs, clues)) else return :nothing_more
-  )
+  simplest_where(orders, order => tells_apart(order, pairs, clues))
 }
 
 fn agree_on_step(pairs: [Pair<Routine>], knitter: Knitter, index: Size) -> Bool {
+  claim result == every one in pairs {
+    every other in pairs { one.of(knitter).get(index) == other.of(knitter).get(index) }
+  }
+
   pairs.all(pair => pair.of(knitter)[index] == pairs[0].of(knitter)[index])
 }
 
 fn tells_apart(order: [Knitter], pairs: [Pair<Routine>], clues: Clues) -> Bool {
+  claim result == any one in pairs {
+    any other in pairs {
+      clues.would_give(one, order) != clues.would_give(other, order)
+    }
+  }
+
   first = clues.prediction(pairs.first() else return false, order)
   pairs.any(pair => clues.prediction(pair, order) != first)
 }

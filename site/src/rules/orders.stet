@@ -10,6 +10,7 @@ pub fn interleavings(alba_turns: Size, basil_turns: Size) -> List<Order> {
   }
 
   claim result.all_distinct(order => order)
+  claim is_alphabetical(result)
 
   if alba_turns == 0 and basil_turns == 0 { return [[]] }
   var orders = List<Order>()
@@ -30,6 +31,7 @@ fn led_by(first: Knitter, rests: [Order]) -> List<Order> {
   }
 
   claim if rests.all_distinct(rest => rest) { result.all_distinct(order => order) }
+  claim if is_alphabetical(rests) { is_alphabetical(result) }
 
   rests.map(rest => [first] + rest)
 }
@@ -51,15 +53,42 @@ pub fn simplest(orders: [Order]) -> Order? {
 // Of the orders that pass a slow test, the one that changes knitter least often, and then the first
 // in the alphabet. No later order is tested.
 pub fn simplest_where(orders: [Order], passes: fn(Order) -> Bool) -> Order? {
-  orders.sorted_by(order => rank(order)).first_where(order => passes(order))
+  proved require is_alphabetical(orders)
+  claim if result is some(order) { orders.has(order) and passes(order) }
+  claim every other in orders {
+    if passes(other) {
+      result is some(order) and (order == other or is_simpler(order, other))
+    }
+  }
+
+  ranked = orders.sorted_by(order => handovers(order))
+  prove every j in 0..ranked.size {
+    every i in 0..j { is_simpler(ranked[i], ranked[j]) }
+  }
+
+  ranked.first_where(order => passes(order))
 }
 
-// Alba is 0 and Basil is 1, so the turns compare as their initials do.
-pub fn rank(order: [Knitter]) -> (Int, List<Int>) {
-  (handovers(order), order.map(turn => Int(turn)))
+pub spec fn is_simpler(one: Order, other: Order) -> Bool {
+  handovers(one) < handovers(other)
+    or (handovers(one) == handovers(other) and is_earlier(one, other))
+}
+
+// Whether one order has an A where the other has a B, at the first turn where they differ.
+spec fn is_earlier(one: [Knitter], other: [Knitter]) -> Bool {
+  if one.is_empty() or other.is_empty() { return false }
+  if one[0] == other[0] { is_earlier(one[1..], other[1..]) } else { one[0] == :alba }
+}
+
+spec fn is_alphabetical(orders: [Order]) -> Bool {
+  every j in 0..orders.size {
+    every i in 0..j { is_earlier(orders[i], orders[j]) }
+  }
 }
 
 fn handovers(order: [Knitter]) -> Int {
+  claim result == range_list(1, order.size).count(turn => order[turn] != order[turn - 1])
+
   var count = 0
   for turn in 1..order.size {
     if order[turn] != order[turn - 1] { count += 1 }

@@ -73,7 +73,7 @@ spec fn steps_by(knitter: Knitter, moves: [Move]) -> [Step] {
 spec fn first_steps(routine: [Step], count: Int) -> [Step] { routine[..min(count, routine.size)] }
 
 // Each turn goes to the first step that its knitter hasn't taken yet.
-spec fn moves_in(setup: Setup, order: [Knitter]) -> [Move] {
+pub spec fn moves_in(setup: Setup, order: [Knitter]) -> [Move] {
   knitter = order.last() else return []
   earlier = order[..order.size - 1]
   step =
@@ -84,7 +84,7 @@ spec fn moves_in(setup: Setup, order: [Knitter]) -> [Move] {
 // These three say what the steps mean, by tracing each number back to where it came from.
 
 // The counter holds the starting count, or else what the latest writer had in mind.
-spec fn count_after(start: Int, moves: [Move]) -> Int {
+pub spec fn count_after(start: Int, moves: [Move]) -> Int {
   last = moves.last() else return start
   earlier = moves[..moves.size - 1]
   if last.step == :write {
@@ -95,7 +95,7 @@ spec fn count_after(start: Int, moves: [Move]) -> Int {
 }
 
 // A knitter has in mind what they last read, or else 0, plus one for each time they've added since.
-spec fn in_mind(knitter: Knitter, start: Int, moves: [Move]) -> Int {
+pub spec fn in_mind(knitter: Knitter, start: Int, moves: [Move]) -> Int {
   last = moves.last() else return 0
   earlier = moves[..moves.size - 1]
   if last == Move { knitter, step: :look } { return count_after(start, earlier) }
@@ -103,14 +103,14 @@ spec fn in_mind(knitter: Knitter, start: Int, moves: [Move]) -> Int {
 }
 
 // Each knit adds one stripe at the end, with the number that its knitter had in mind.
-spec fn stripes_after(start: Int, moves: [Move]) -> [(Knitter, Int)] {
+pub spec fn stripes_after(start: Int, moves: [Move]) -> [(Knitter, Int)] {
   last = moves.last() else return []
   earlier = moves[..moves.size - 1]
   if last.step != :knit { return stripes_after(start, earlier) }
   stripes_after(start, earlier) + [(last.knitter, in_mind(last.knitter, start, earlier))]
 }
 
-spec fn as_pairs(stripes: [Stripe]) -> [(Knitter, Int)] {
+pub spec fn as_pairs(stripes: [Stripe]) -> [(Knitter, Int)] {
   stripes.map(stripe => (stripe.knitter, Int(stripe.row)))
 }
 
@@ -175,25 +175,4 @@ proof fn numbers_are_bounded(start: Count, moves: [Move]) {
   claim stripes_after(start, moves).all(stripe => stripe.1 <= highest)
 
   if moves.size > 0 { numbers_are_bounded(start, moves[..moves.size - 1]) }
-}
-
-// What one routine comes to when nobody interrupts it.
-pub data Solo { rows: List<Count>, count: Count }
-
-pub fn alone(routine: [Step], start: Count) -> Solo {
-  var solo = Solo { rows: [], count: start }, remembered: Count = 0
-  for step in routine {
-    match step {
-      :look => remembered = solo.count
-      :add => remembered += 1
-      :knit => solo.rows.push(remembered)
-      :write => solo.count = remembered
-    }
-  }
-
-  solo
-}
-
-pub fn rows_by(knitter: Knitter, stripes: [Stripe]) -> List<Count> {
-  stripes.filter(stripe => stripe.knitter == knitter).map(stripe => stripe.row)
 }

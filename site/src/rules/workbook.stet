@@ -1,7 +1,7 @@
 // A puzzle together with the progress on it. Every change that the player makes goes through here,
 // and so does all that they're shown of the routines, which is why `setup` is private.
-import ./clues { Clues, Observation }
-import ./hints { Hint, next_hint }
+import ./clues { Clues, Observation, fits }
+import ./hints { Hint, is_telling, next_hint }
 import ./knitters { Knitter, Pair, Step }
 import ./progress { Progress, Standing, is_sound }
 import ./puzzles { Puzzle }
@@ -80,6 +80,18 @@ pub fn Workbook.known_setup(self) -> Setup? {
 
 // All that the player has been shown, which is what the total and the hints are worked out from.
 pub fn Workbook.clues(self) -> Clues {
+  claim result.start == @setup.start
+  claim result.trials.map(seen => seen.order) == @progress.trials
+  claim every seen in result.trials { seen.outcome == @setup.outcome(seen.order) }
+  claim every knitter: Knitter {
+    result.lengths.of(knitter) == @setup.length(knitter)
+      and result.revealed.of(knitter).map(step => some(step))
+        == @progress.theory.of(knitter)[..@progress.revealed.of(knitter)]
+  }
+
+  // The true routines are never ruled out.
+  claim fits(@setup.routines, result)
+
   (routines, revealed) = (@setup.routines, @progress.revealed)
   Clues {
     start: @setup.start,
@@ -94,6 +106,23 @@ pub fn Workbook.clues(self) -> Clues {
 
 // The hint that's due, until the routines are found.
 fn Workbook.hint(self) -> Hint? {
+  claim result
+    == if @progress.standing == :unsolved {
+      some(next_hint(@clues(), @progress.theory))
+    } else {
+      none
+    }
+
+  // Nobody is talked out of a right mark, or sent to run a trial that they can't or already have.
+  claim if result is some(:ruled_out(knitter, index)) {
+    @progress.theory.of(knitter).get(index) is some(some(mark))
+      and @setup.routines.of(knitter).get(index) != mark
+  }
+
+  claim if result is some(:missing_trial(order) | :telling_trial(order)) {
+    @setup.is_complete(order) and not @progress.trials.has(order)
+  }
+
   if @is_deduced() { none } else { next_hint(@clues(), @progress.theory) }
 }
 
@@ -128,6 +157,48 @@ pub proof fn keeps_routines_secret(
     and one.is_known(knitter, index) == other.is_known(knitter, index)
 
   claim if not one.setup.is_complete(order) { one.outcome(order) == other.outcome(order) }
+}
+
+// Two scarves that have shown the player the same things get the same help, whatever their
+// routines.
+pub proof fn help_keeps_routines_secret(one: Workbook, other: Workbook) {
+  require not one.is_deduced() and not other.is_deduced()
+  require one.setup.start == other.setup.start
+  require one.progress.theory == other.progress.theory
+  require one.progress.revealed == other.progress.revealed
+  require one.progress.trials == other.progress.trials
+  require every order in one.progress.trials { one.outcome(order) == other.outcome(order) }
+
+  claim one.clues() == other.clues()
+  claim one.hint() == other.hint()
+  claim one.supposed() == other.supposed()
+}
+
+// Running a trial that's suggested to tell pairs apart leaves fewer of them.
+pub proof fn telling_trial_lowers_total(before: Workbook, after: Workbook, order: Order) {
+  require before.hint() == :telling_trial(order)
+  require after.setup == before.setup and after.progress.revealed == before.progress.revealed
+  require after.progress.trials == before.progress.trials + [order]
+
+  claim if before.clues() returns earlier
+      and after.clues() returns later
+      and earlier.fitting_pairs() returns some(were)
+      and later.fitting_pairs() returns some(left) {
+    left.size < were.size
+  }
+
+  if before.clues() returns earlier
+      and after.clues() returns later
+      and earlier.fitting_pairs() returns some(were)
+      and later.fitting_pairs() returns some(left) {
+    prove is_telling(order, earlier)
+    prove later.trials[..earlier.trials.size] == earlier.trials
+    prove later.trials[earlier.trials.size].order == order
+    prove later.revealed == earlier.revealed and later.lengths == earlier.lengths
+    prove every pair in left { were.has(pair) }
+    prove any pair in were { not left.has(pair) }
+    pigeonhole(left, pair => pair, were)
+  }
 }
 
 // Writes a trial in the notebook, if it's finished and new.
