@@ -42,6 +42,7 @@ pub spec fn figures(outcome: Outcome) -> ([(Knitter, Int)], Int) {
   (as_pairs(outcome.stripes), outcome.count)
 }
 
+// Outcomes can be compared by their figures.
 pub proof fn figures_say_it_all(one: Outcome, other: Outcome) {
   about figures(one), figures(other)
   claim (figures(one) == figures(other)) == (one == other)
@@ -165,7 +166,7 @@ fn beginnings(length: Length, start: Count, rows: [Count]) -> List<Routine> {
 }
 
 fn longer_by_one(routines: [Routine]) -> List<Routine> {
-  require routines.all(routine => routine.size < max_steps)
+  proved require every routine in routines { routine.size < max_steps }
   claim every routine: Routine {
     result.has(routine) == (routine.size > 0 and routines.has(routine[..routine.size - 1]))
   }

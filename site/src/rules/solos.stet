@@ -11,6 +11,7 @@ pub fn alone(routine: [Step], start: Count) -> Solo {
 
   var solo = Solo { rows: [], count: start }, remembered: Count = 0
   for taken, step in routine {
+    // After each step, the counter, the number in mind and the rows are all the spec's.
     invariant solo.count == solo_count(routine[..taken], start)
     invariant remembered == solo_mind(routine[..taken], start)
     invariant solo.rows == solo_rows(routine[..taken], start)

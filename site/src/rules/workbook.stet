@@ -137,7 +137,8 @@ pub fn Workbook.take_hint(edit self) -> Hint? {
 }
 
 // Change the secret routines for any others of the same lengths, and the player can tell only by
-// the outcome of a finished trial. A new method that reads `setup` belongs in this list.
+// the outcome of a finished trial. A new method that reads `setup` belongs in this list, or the
+// next.
 pub proof fn keeps_routines_secret(
   one: Workbook,
   other: Workbook,
