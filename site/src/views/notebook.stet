@@ -25,7 +25,10 @@ pub view Notebook() {
 }
 
 view Entry(number: Int, order: Order) {
-  <li class="entry" aria-current={order == (rehearsal.current?.order else trial.order)}>
+  // As a live value, this doesn't have every entry drawn again at each move.
+  live is_current = order == (rehearsal.current?.order else trial.order)
+
+  <li class="entry" aria-current={@is_current}>
     <button class="icon small" aria-label="Show trial {number}" on.click={trial.show(order)}>
       "{number}"
     </button>

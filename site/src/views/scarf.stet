@@ -34,12 +34,12 @@ pub view LooseScarf(outcome: Outcome, ringed_stripe: Size?, is_count_ringed: Boo
         </svg>
       }
     </div>
-    <FinalCount count={outcome.count} class.ringed={is_count_ringed}/>
+    <FinalCount count={outcome.count} is_ringed={is_count_ringed}/>
   </div>
 }
 
-view FinalCount(count: Int, ...span) {
-  <span class="final-count" ...><small>"count"</small><b>"{count}"</b></span>
+view FinalCount(count: Int, is_ringed: Bool = false) {
+  <span class="final-count" class.ringed={is_ringed}><small>"count"</small><b>"{count}"</b></span>
 }
 
 pub fn describe(outcome: Outcome) -> Text {
