@@ -7,7 +7,7 @@ the row with that number, and **write** it back. Their scarf keeps coming out wr
 1. **Run trials.** Choose who moves at each step, with the buttons or the A and B keys. You see the
    stripes and the count only at the end, and each trial goes in your notebook.
 2. **Work out the routines.** Mark each step, and check your theory. A wrong one is answered with a
-   trial that it can't explain. Peek if you're stuck.
+   trial that it can't explain. If you're stuck, take a hint, watch your theory, or peek.
 3. **Mend the scarf.** Pick a step, and then the other knitter's step that it must wait for. A failed
    repair comes with an order that you can watch. A reliable one that forbids no good order wins the
    rosette.
@@ -90,8 +90,20 @@ These are proved of the functions in rules/, for every call that returns.
   (workbook.stet)
 - **Until the routines are found, a workbook shows only their lengths, and the stripes and count of a
   finished order,** apart from what a peek or a check of a theory tells. That covers the methods that
-  `keeps_routines_secret` lists, so add any new one there. It leaves out `check_repair`, which the
-  page offers only afterward. (workbook.stet)
+  `keeps_routines_secret` and `help_keeps_routines_secret` list, so add any new one there. It leaves
+  out `check_repair`, which the page offers only afterward. (workbook.stet)
+- **The total is exact.** The list that's counted has each pair that fits once, and nothing else, and
+  there's one just when the notebook has both uninterrupted trials. The true routines always fit.
+  (clues.stet, solos.stet, workbook.stet)
+- **A hint is the first of the five that applies,** with its ties broken as above. A right mark is
+  never ruled out. A suggested trial is a complete order that isn't in the notebook, and recording one
+  from rule 4 lowers the total. Taking a hint adds one to the count, and changes no mark, trial, peek
+  or result. (hints.stet, orders.stet, workbook.stet)
+- **The help gives nothing away.** Two unsolved scarves with the same starting count, notebook,
+  revealed steps and marks have the same clues to count the total from, the same hint, and the same
+  theory to watch. (workbook.stet)
+- **The difference that's found between a theory's scarf and the real one is the first,** with the
+  stripes ahead of the count, and there's none just when they agree. (theories.stet)
 
 Two more rules cover all of the page's handlers, and rest on Stet's experimental model of a page.
 Saved progress is written only by `game.change` and `game.forget`, and the latter is called only after
@@ -112,11 +124,18 @@ fetches a puzzle or opens a workbook (package.stet).
 - **That the page plays by the waiting points.** One reliable repair is played at random, with its
   example, Undo and Redo, and must never go wrong.
 - **That the page draws nothing secret.** Two scarves that differ only in their routines are played
-  side by side, through every position, and their words, labels and steps' icons are compared.
+  side by side, through every position, and their words, labels and steps' icons are compared. So are
+  their totals, hints and watched theories.
+- **When a hint or a watched theory comes and goes,** that a hint is counted just once, and that
+  watching saves nothing. That progress from before there were hints still opens.
 - The rest of the page: that it passes the right things to the rules, and shows the right words,
   figures and drawings. The keys and a phone's width are tested too.
 
-The judge is also compared with a slow model.
+The judge, the total and the hints are also compared with slow models.
+
+Speed is only measured by hand. On scarf 8 in Chromium, a hint took up to 0.3 s and a new total about
+0.05 s. No scarf has more than its 11,881 pairs. A mark, or a move that doesn't finish a new trial,
+doesn't count them again.
 
 ## Choices that the brief left open
 
@@ -128,6 +147,11 @@ The judge is also compared with a slow model.
   through with Undo and Redo, but the player can't choose who moves.
 - If a repair can both spoil the scarf and leave the knitters waiting, the waiting is shown first.
 - The notebook lists an order once, and a scarf keeps its best result until you start it over.
+- Only the count of hints is saved, so a reload clears the hint that's showing, and asking again counts
+  again. "Start over" clears it too. "Run it" jumps to the end of its trial.
+- A watched theory plays by itself at first, and shows each knitter's 0 from the start. The trial in
+  progress is kept for when the player leaves. Meanwhile A and B do nothing, U and R step, and Escape
+  leaves.
 - The routines are in the page's script, so they're secret only from someone who doesn't look.
 - A scarf whose saved progress doesn't fit, or can't be read, starts afresh, and the others keep
   theirs. If the saved text as a whole can't be read, they all do. The player isn't told.
