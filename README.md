@@ -99,9 +99,9 @@ These are proved of the functions in rules/, for every call that returns.
   never ruled out. A suggested trial is a complete order that isn't in the notebook, and recording one
   from rule 4 lowers the total. Taking a hint adds one to the count, and changes no mark, trial, peek
   or result. (hints.stet, orders.stet, workbook.stet)
-- **The help gives nothing away.** Two unsolved scarves with the same starting count, notebook,
-  revealed steps and marks have the same clues to count the total from, the same hint, and the same
-  theory to watch. (workbook.stet)
+- **The help gives nothing away.** Two unsolved scarves with the same starting count, notebook
+  results, revealed steps and marks have the same clues to count the total from, the same hint, and
+  the same theory to watch. (workbook.stet)
 - **The difference that's found between a theory's scarf and the real one is the first,** with the
   stripes ahead of the count, and there's none just when they agree. (theories.stet)
 
