@@ -25,6 +25,25 @@ It's written in Stet, whose pages are experimental. It has been tried only in Ch
 In site/src, rules/ has plain functions and their claims, state/ has the vars, and views/ draws. The
 page changes its progress, and learns of the routines, by way of rules/workbook.stet.
 
+## A question for the owner
+
+- **Should Finish stop at a waiting point?** It's meant to take all of a knitter's remaining steps,
+  but the player must never choose an order that the waiting points forbid. That rule comes first, so
+  Finish goes as far as the knitter may, and another press goes on once they're free. It could instead
+  be unavailable until the whole way is clear.
+
+## Finishing a knitter
+
+"Finish Alba" and "Finish Basil", or Shift+A and Shift+B, work in both halves of a puzzle.
+
+- **A press takes the knitter's remaining steps at once,** up to any waiting point that holds them. It
+  never moves the other knitter or changes a turn that's been taken, and it stops an order that's
+  playing by itself.
+- **It's the same as pressing Move that many times.** The stripes, the count and the notebook's entry
+  are the same. Undo and Redo go a step at a time, and undone turns last until a different one is taken.
+- **It's unavailable just when Move is,** and then does nothing, but keeps the focus. That's when the
+  knitter has finished or is waiting, or the order has gone past a waiting point.
+
 ## Help for a stuck player
 
 These are offered until the routines are found. They go by the starting count, the lengths, the
@@ -150,8 +169,8 @@ doesn't count them again.
 - Only the count of hints is saved, so a reload clears the hint that's showing, and asking again counts
   again. "Start over" clears it too. "Run it" jumps to the end of its trial.
 - A watched theory plays by itself at first, and shows each knitter's 0 from the start. The trial in
-  progress is kept for when the player leaves. Meanwhile A and B do nothing, U and R step, and Escape
-  leaves.
+  progress is kept for when the player leaves. Meanwhile A and B do nothing, with or without Shift, U
+  and R step, and Escape leaves.
 - The routines are in the page's script, so they're secret only from someone who doesn't look.
 - A scarf whose saved progress doesn't fit, or can't be read, starts afresh, and the others keep
   theirs. If the saved text as a whole can't be read, they all do. The player isn't told.
