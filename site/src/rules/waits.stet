@@ -80,6 +80,27 @@ pub fn can_move(knitter: Knitter, order: [Knitter], setup: Setup, waits: [Wait])
     and not is_waiting(knitter, position_after(order), waits)
 }
 
+// The order once a knitter has gone on alone, to their last step or to a waiting point.
+pub fn after_finishing(knitter: Knitter, order: [Knitter], setup: Setup, waits: [Wait]) -> Order {
+  // It's what moving that knitter one step at a time comes to.
+  claim order.is_prefix_of(result)
+  claim every turn in order.size..result.size {
+    result[turn] == knitter and can_move(knitter, result[..turn], setup, waits)
+  }
+
+  claim not can_move(knitter, result, setup, waits)
+
+  // It's no way round a waiting point, and nothing else leaves a knitter short of their last step.
+  claim if obeys(order, waits) { obeys(result, waits) } else { result == order }
+  claim if waits.is_empty() {
+    result.count_of(knitter) == max(order.count_of(knitter), setup.routines.of(knitter).size)
+  }
+
+  var longer: Order = order
+  while can_move(knitter, longer, setup, waits) { longer.push(knitter) }
+  longer
+}
+
 // Adds a waiting point, in place of any other at the same step.
 pub fn with_wait(waits: [Wait], added: Wait) -> List<Wait> {
   claim every wait: Wait {

@@ -8,7 +8,7 @@ import ./puzzles { Puzzle }
 import ./repairs { Verdict, always_knits, judge, never_sticks }
 import ./theories { supposed_setup, telling_order }
 import ./trials { Order, Outcome, Setup }
-import ./waits { Wait, can_move, obeys, with_wait }
+import ./waits { Wait, after_finishing, can_move, obeys, with_wait }
 
 pub type Workbook { setup: Setup, wanted: Outcome, pub readonly progress: Progress }
   claim is_sound(@progress, @setup)
@@ -58,6 +58,12 @@ pub fn Workbook.can_move(self, knitter: Knitter, order: [Knitter], waits: [Wait]
   }
 
   can_move(knitter, order, @setup, waits)
+}
+
+pub fn Workbook.after_finishing(self, knitter: Knitter, order: [Knitter], waits: [Wait]) -> Order {
+  claim result == after_finishing(knitter, order, @setup, waits)
+
+  after_finishing(knitter, order, @setup, waits)
 }
 
 // The setup that the player's theory describes, or none while it has blanks.
@@ -157,6 +163,7 @@ pub proof fn keeps_routines_secret(
     and one.can_peek(knitter) == other.can_peek(knitter)
     and one.is_known(knitter, index) == other.is_known(knitter, index)
 
+  claim one.after_finishing(knitter, order, waits) == other.after_finishing(knitter, order, waits)
   claim if not one.setup.is_complete(order) { one.outcome(order) == other.outcome(order) }
 }
 
