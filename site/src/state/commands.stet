@@ -7,12 +7,14 @@ import ./rehearsal
 import ./repair
 import ./trial
 
-pub type Action = move_alba | move_basil | undo | redo | new_trial | cancel | help
+pub type Action = move_alba | move_basil | finish_alba | finish_basil | undo | redo | new_trial | cancel | help
 
 // As a constant, this would need a proof of each key's spelling for the claims in app.stet.
 pub live commands: List<Command<Action>> = [
   Command { id: :move_alba, label: "Move Alba", keys: "a" },
   Command { id: :move_basil, label: "Move Basil", keys: "b" },
+  Command { id: :finish_alba, label: "Finish Alba", keys: "shift+a" },
+  Command { id: :finish_basil, label: "Finish Basil", keys: "shift+b" },
   Command { id: :undo, label: "Undo a step", keys: "u" },
   Command { id: :redo, label: "Redo a step", keys: "r" },
   Command { id: :new_trial, label: "New trial", keys: "n" },
@@ -28,6 +30,8 @@ pub fn run(chosen: Action) {
   match chosen {
     :move_alba => trial.move(:alba)
     :move_basil => trial.move(:basil)
+    :finish_alba => trial.finish(:alba)
+    :finish_basil => trial.finish(:basil)
     :undo => if rehearsal.is_on { rehearsal.step_back() } else { trial.undo() }
     :redo => if rehearsal.is_on { rehearsal.step_forward() } else { trial.redo() }
     :new_trial => trial.restart()

@@ -44,9 +44,11 @@ pub fn is_held(knitter: Knitter) -> Bool {
 }
 
 pub fn move(knitter: Knitter) {
-  if not can_move(knitter) { return }
-  if @timeline.get(@turns_taken) != knitter { @timeline = @order + [knitter] }
-  redo()
+  if can_move(knitter) { advance_to(@order + [knitter]) }
+}
+
+pub fn finish(knitter: Knitter) {
+  if can_move(knitter) { advance_to(game.workbook.after_finishing(knitter, @order, game.waits)) }
 }
 
 pub fn undo() {
@@ -56,9 +58,14 @@ pub fn undo() {
 
 // Takes the timeline's next turn.
 pub fn redo() {
-  if @turns_taken == @timeline.size { return }
+  if @turns_taken < @timeline.size { advance_to(@timeline[..@turns_taken + 1]) }
+}
+
+// Every button that takes turns comes here. Those that were undone are kept unless these differ.
+fn advance_to(take longer: Order) {
   replay.stop()
-  @turns_taken += 1
+  @turns_taken = longer.size
+  if not @timeline.starts_with(longer) { @timeline = longer }
   record_if_over()
 }
 

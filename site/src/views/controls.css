@@ -1,5 +1,6 @@
 .progress { display: flex; justify-content: center }
 .movers { display: grid; grid-template-columns: 1fr 1fr; gap: 0.75rem }
+.choices { display: grid; gap: 0.6rem 0.3rem }
 
 .mover {
   position: relative;
@@ -34,6 +35,25 @@
   color: var(--knitter);
   filter: none;
   opacity: 1;
+}
+
+.finisher {
+  border: 1px solid color-mix(in srgb, var(--knitter) 45%, var(--sheet));
+  background: none;
+  color: var(--knitter);
+  touch-action: manipulation;
+}
+
+.finisher:hover:not([aria-disabled="true"]) {
+  background: color-mix(in srgb, var(--knitter) 12%, var(--sheet));
+}
+
+/* Beside the desk, the trial has to fit the window's height, so it has no room for another row. */
+@media (min-width: 62rem) {
+  .choices { grid-template-columns: 1fr min-content }
+  .finisher { height: auto; padding: 0 0.5rem; line-height: 1.25; white-space: normal }
+  .mover { padding-right: 1.5rem }
+  .mover kbd { right: 0.4rem }
 }
 
 .ending { display: flex; flex-wrap: wrap; align-items: center; justify-content: end; gap: 0.5rem }

@@ -12,7 +12,12 @@ pub view Controls() {
     <Timeline order={trial.timeline} taken={trial.order.size} scale={1.15}/>
   </div>
   <div class="movers">
-    for knitter in Knitter.all { <MoveButton knitter={knitter}/> }
+    for knitter in Knitter.all {
+      <div class="choices">
+        <MoveButton knitter={knitter}/>
+        <FinishButton knitter={knitter}/>
+      </div>
+    }
   </div>
   <div class="ending">
     <Report/>
@@ -51,6 +56,17 @@ view MoveButton(knitter: Knitter) {
         "{@steps_left.with_noun("step", "steps")} left"
       }
     </small>
+  </button>
+}
+
+// This keeps the focus in the same way.
+view FinishButton(knitter: Knitter) {
+  <button
+    class="finisher by-{knitter.name}"
+    aria-disabled={not trial.can_move(knitter)}
+    on.click={trial.finish(knitter)}
+  >
+    "Finish {knitter.title}"
   </button>
 }
 

@@ -1,5 +1,5 @@
-import test_tabs { open_tab }
-import ./player { order_in, play, scarf_in, shown }
+import test_tabs { css, open_tab }
+import ./player { open_repair, order_in, play, scarf_in, shown }
 
 with test_tabs
 
@@ -40,4 +40,98 @@ test "undone turns can be redone, until a different one is taken" {
   play(tab, "B")
   expect order_in(tab, "#trial") == "Order: Alba 1–2, Basil 1–2"
   expect tab.is_disabled("Redo")
+}
+
+test "finishing takes all of one knitter's steps, and the trial ends when both have finished" {
+  tab = open_tab("/")
+  tab.click("Finish Alba")
+  expect order_in(tab, "#trial") == "Order: Alba 1–4"
+  expect shown(tab, ".mover small") == "finished 4 steps left"
+  expect tab.count(css(".counter text, .hanging-scarf .patch, .entry")) == 0
+  expect tab.is_disabled("Finish Alba") and not tab.is_disabled("Finish Basil")
+  tab.press("shift+a")
+  expect order_in(tab, "#trial") == "Order: Alba 1–4"
+  tab.click("Finish Basil")
+  expect shown(tab, ".counter text, .hanging-scarf .patch") == "5 A4 B5"
+  expect scarf_in(tab, ".observed") == "A4 B5 5" and tab.count(css(".entry")) == 1
+}
+
+test "a Finish button keeps the focus once it's unavailable, and then does nothing" {
+  tab = open_tab("/")
+  tab.focus("Finish Basil")
+  for _ in 0..2 {
+    tab.press("enter")
+    expect tab.is_disabled("Finish Basil") and tab.is_focused("Finish Basil")
+    expect order_in(tab, "#trial") == "Order: Basil 1–4"
+  }
+}
+
+test "an order is the same trial whichever buttons played it" {
+  tab = open_tab("/")
+  play(tab, "AAA")
+  for label in ["Finish Basil", "Finish Alba"] { tab.click(label) }
+  expect order_in(tab, "#trial") == "Order: Alba 1–3, Basil 1–4, Alba 4"
+  expect scarf_in(tab, ".observed") == "A4 B4 4"
+  tab.click("New trial")
+  play(tab, "AAABBBBA")
+  expect shown(tab, ".counter text, .hanging-scarf .patch") == "4 A4 B4"
+  expect tab.count(css(".entry")) == 1
+}
+
+test "five keys play both of the longest scarf's uninterrupted trials, and they're saved" {
+  tab = open_tab("/?scarf=8")
+  for key in ["shift+a", "shift+b", "n", "shift+b", "shift+a"] { tab.press(key) }
+  for _ in 0..2 {
+    expect order_in(tab, ".entry:last-child") == "Order: Alba 1–8, Basil 1–8"
+    expect order_in(tab, ".entry:first-child") == "Order: Basil 1–8, Alba 1–8"
+    expect tab.count(css(".entry")) == 2 and shown(tab, ".total b") == "11,881 pairs"
+    tab.reload()
+  }
+}
+
+test "a finish is undone and redone one step at a time" {
+  tab = open_tab("/")
+  for label in ["Move Basil", "Finish Alba", "Undo"] { tab.click(label) }
+  expect order_in(tab, "#trial") == "Order: Basil 1, Alba 1–3"
+  tab.click("Redo")
+  expect order_in(tab, "#trial") == "Order: Basil 1, Alba 1–4"
+}
+
+test "finishing keeps the undone turns, unless it takes a different one" {
+  tab = open_tab("/")
+  play(tab, "AABB")
+  for label in ["Undo", "Undo", "Finish Alba"] { tab.click(label) }
+  expect order_in(tab, "#trial") == "Order: Alba 1–4" and tab.is_disabled("Redo")
+
+  tab.click("New trial")
+  play(tab, "AAAABB")
+  for _ in 0..4 { tab.click("Undo") }
+  tab.click("Finish Alba")
+  expect order_in(tab, "#trial") == "Order: Alba 1–4"
+  tab.click("Redo")
+  expect order_in(tab, "#trial") == "Order: Alba 1–4, Basil 1"
+}
+
+test "a knitter can be finished during the repair, in full view, and nothing is recorded" {
+  tab = open_repair(2)
+  saved = tab.stored(:local, "two-knitters")
+  tab.click("Finish Basil")
+  expect shown(tab, ".counter text, .hanging-scarf .patch") == "6 B6"
+  tab.click("Finish Alba")
+  expect shown(tab, ".counter text, .hanging-scarf .patch") == "7 B6 A7"
+  expect shown(tab, ".report") == "This one matches the pattern."
+  expect tab.stored(:local, "two-knitters") == saved
+}
+
+test "the Finish buttons fit any width, and are smaller than the Move buttons" {
+  set_time_limit(120s)
+  tab = open_tab("/?scarf=8")
+  for width in [320, 360, 992, 1280] {
+    tab.resize(width, 700)
+    expect not tab.overflows_horizontally(css("html"))
+    for name in ["Alba", "Basil"] {
+      (mover, finisher) = (tab.bounding_box("Move {name}"), tab.bounding_box("Finish {name}"))
+      expect finisher.width * finisher.height < mover.width * mover.height
+    }
+  }
 }

@@ -125,6 +125,14 @@ test "a hint outlasts a trial in progress, which running it replaces" {
   expect shown(tab, ".hanging-scarf .patch") == "A4 B5" and tab.count(css(".entry")) == 1
 }
 
+test "a hint outlasts one knitter's finish, and goes with the other's" {
+  tab = open_tab("/")
+  for label in ["Hint", "Finish Alba"] { tab.click(label) }
+  expect order_in(tab, ".hint") == "Order: Alba 1–4, Basil 1–4"
+  tab.click("Finish Basil")
+  expect tab.count(css(".hint")) == 0 and taken(tab) == "1 hint taken"
+}
+
 test "a hint stays through whatever leaves the notebook, marks and peeks as they are" {
   tab = open_with_both_trials(1)
   mark(tab, "KAKW", "RAKW")
