@@ -34,16 +34,18 @@ test "Escape drops a half-made waiting point" {
 test "nobody moves while the help is open" {
   tab = open_tab("/")
   tab.click("How to play")
-  tab.press("a")
+  for key in ["a", "shift+a"] { tab.press(key) }
   tab.click("Close")
   tab.press("b")
   expect order_in(tab, "#trial") == "Order: Basil 1"
 }
 
-test "the help explains what's there for a stuck player" {
+test "the help explains the Finish buttons, and what's there for a stuck player" {
   tab = open_tab("/")
   tab.click("How to play")
-  expect shown(tab, ".help p b") == "What still fits Hint Run it Watch my theory"
+  expect shown(tab, ".help p b")
+    == "Finish Alba Finish Basil What still fits Hint Run it Watch my theory"
+  expect shown(tab, ".help dl").contains("Finish Alba Shift A Finish Basil Shift B")
 }
 
 test "starting over asks first, and forgets only the open scarf" {

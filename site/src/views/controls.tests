@@ -1,5 +1,6 @@
-import test_tabs { css, open_tab }
-import ./player { open_repair, order_in, play, scarf_in, shown }
+import random
+import test_tabs { BrowserTab, css, open_tab }
+import ./player { add_waits, open_repair, order_in, play, scarf_in, shown }
 
 with test_tabs
 
@@ -121,6 +122,43 @@ test "a knitter can be finished during the repair, in full view, and nothing is 
   expect shown(tab, ".counter text, .hanging-scarf .patch") == "7 B6 A7"
   expect shown(tab, ".report") == "This one matches the pattern."
   expect tab.stored(:local, "two-knitters") == saved
+}
+
+// In the repair, Alba can be held at two of her steps, and Basil at one.
+fn open_scarf_2(is_repair: Bool, browser: Str) -> BrowserTab {
+  if not is_repair { return open_tab("/?scarf=2", browser: browser) }
+  tab = open_repair(2, browser: browser)
+  add_waits(tab, "B1<A2 B4<A4 A2<B3")
+  tab
+}
+
+test "in random play, a finish comes to the same as moving that knitter for as long as they can" {
+  set_time_limit(120s)
+  is_repair = each(false, true)
+  (quick, slow) = (open_scarf_2(is_repair, "quick"), open_scarf_2(is_repair, "slow"))
+
+  // Single moves and Undo come up often, so that orders vary and there are turns to keep or drop.
+  choices = ["a", "a", "b", "b", "shift+a", "shift+b", "u", "u", "u", "r"]
+  var dice = random.new(1), keys = List<Str>()
+  for _ in 0..16 {
+    for _ in 0..10 { keys.push(choices[dice.below(choices.size)]) }
+    keys.extend(["shift+b", "shift+a", "n"])
+  }
+
+  for key in keys {
+    quick.press(key)
+    match key {
+      "shift+a" => while not slow.is_disabled("Move Alba") { play(slow, "A") }
+      "shift+b" => while not slow.is_disabled("Move Basil") { play(slow, "B") }
+      else => slow.press(key)
+    }
+
+    expect quick.screen() == slow.screen()
+    expect shown(quick, "#trial .bead") == shown(slow, "#trial .bead")
+  }
+
+  expect quick.stored(:local, "two-knitters") == slow.stored(:local, "two-knitters")
+  expect is_repair or quick.count(css(".entry")) > 5
 }
 
 test "the Finish buttons fit any width, and are smaller than the Move buttons" {

@@ -29,6 +29,11 @@ pub view Help() {
       "Every trial starts from the same count. Each routine works if it's left alone, so you'll "
       "learn most by interrupting. Try the same trial twice, with the interruption one step later."
     </p>
+    <p>
+      <b>"Finish Alba"</b> " (Shift+A) and " <b>"Finish Basil"</b> " (Shift+B) take all of that "
+      "knitter's remaining steps with one press. They work while you mend the scarf too, but stop "
+      "where a waiting point holds the knitter. Undo and Redo still go one step at a time."
+    </p>
     <h3>"If you're stuck"</h3>
     <p>
       <b>"What still fits"</b> " counts the pairs of routines, however odd, that have the right "

@@ -96,7 +96,8 @@ test "the player can't choose who moves, and finds the trial in progress as it w
   tab = open_with_wrong_theory()
   play(tab, "BABABAB")
   tab.press_in("Watch my theory on trial 3", "enter")
-  expect tab.is_focused("Pause") and tab.count(css(".mover")) == 0
+  expect tab.is_focused("Pause") and tab.count(css(".mover, .finisher")) == 0
+  for key in ["shift+a", "shift+b"] { tab.press(key) }
   for key in "abuu".chars { tab.press("{key}") }
   expect order_in(tab, "#rehearsal") == "Order: nobody has moved"
   each(tab.press("escape"), tab.press_in("Leave", "enter"))

@@ -68,6 +68,8 @@ test "watching an order stops when the player takes over" {
   (button, left_at) = each(
     ("Undo", "Order: Basil 1"),
     ("Move Alba", "Order: Basil 1–2, Alba 1"),
+    ("Finish Alba", "Order: Basil 1–2, Alba 1–4"),
+    ("Finish Basil", "Order: Basil 1–4"),
     ("New trial", "Order: nobody has moved"),
     ("Work out the routines", "Order: nobody has moved"),
     ("Scarf 2", "Order: nobody has moved"),
@@ -101,6 +103,15 @@ test "taking over a forbidden order can't spoil a reliable scarf" {
   expect shown(tab, ".report") == "This one matches the pattern."
 }
 
+test "nobody can be finished from a forbidden order, which plays on" {
+  tab = watch_forbidden_order()
+  expect tab.is_disabled("Finish Alba") and tab.is_disabled("Finish Basil")
+  for key in ["shift+a", "shift+b"] { tab.press(key) }
+  expect order_in(tab, "#trial") == "Order: Basil 1–3, Alba 1"
+  wait(10s)
+  expect order_in(tab, "#trial") == "Order: Basil 1–3, Alba 1–2, Basil 4, Alba 3–4"
+}
+
 test "a forbidden order says that it is, and nobody seems to be waiting in it" {
   tab = watch_forbidden_order()
   expect shown(tab, ".report").starts_with("Your waiting points forbid this order.")
@@ -116,11 +127,13 @@ test "a forbidden order can be stepped through with Undo and Redo" {
   expect order_in(tab, "#trial") == "Order: Basil 1–3, Alba 1–2"
 }
 
-table Control | label: Str   | shortcut: Str {
-  move_alba   | "Move Alba"  | "a"
-  move_basil  | "Move Basil" | "b"
-  undo        | "Undo"       | "u"
-  redo        | "Redo"       | "r"
+table Control  | label: Str     | shortcut: Str {
+  move_alba    | "Move Alba"    | "a"
+  move_basil   | "Move Basil"   | "b"
+  finish_alba  | "Finish Alba"  | "shift+a"
+  finish_basil | "Finish Basil" | "shift+b"
+  undo         | "Undo"         | "u"
+  redo         | "Redo"         | "r"
 }
 
 // A none lets the replay go on for a turn.

@@ -23,6 +23,20 @@ test "a knitter waits at a waiting point, and the whole room can be watched" {
   expect shown(tab, ".hanging-scarf .patch") == "B6"
 }
 
+test "finishing stops at a waiting point, and goes on once the knitter is free" {
+  tab = open_repair(2)
+  add_waits(tab, "B3<A1 B4<A3")
+  expect tab.is_disabled("Finish Alba")
+  tab.press("shift+a")
+  play(tab, "BBB")
+  tab.click("Finish Alba")
+  expect order_in(tab, "#trial") == "Order: Basil 1–3, Alba 1–2"
+  expect tab.is_disabled("Finish Alba")
+  expect shown(tab, ".mover small") == "waiting for Basil 1 step left"
+  for label in ["Finish Basil", "Finish Alba"] { tab.click(label) }
+  expect shown(tab, ".report") == "This one matches the pattern."
+}
+
 test "both knitters can be left waiting" {
   tab = open_repair(1)
   add_waits(tab, "A4<B1 B1<A2")
