@@ -124,7 +124,7 @@ fn random_puzzle(pattern: [Knitter], edit dice: random.Rng) -> Puzzle {
   basil = random_habit(:basil, pattern, edit dice)
   Puzzle {
     title: "From the Basket",
-    story: "The knitters have picked up new habits, and nobody is dropping any hints.",
+    story: "The knitters have picked up new habits, and neither will own up to them.",
     setup: setup(dice.below(40), alba, basil),
     pattern,
   }

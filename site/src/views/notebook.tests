@@ -35,6 +35,7 @@ test "the basket always has another scarf" {
   tab.click("Another from the basket")
   tab.click("Another from the basket")
   expect shown(tab, "h2") == "10. From the Basket"
+  expect shown(tab, ".brief p").contains("new habits, and neither will own up to them.")
 }
 
 test "the basket passes over a scarf that has been mended" {
