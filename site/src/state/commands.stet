@@ -7,7 +7,16 @@ import ./rehearsal
 import ./repair
 import ./trial
 
-pub type Action = move_alba | move_basil | finish_alba | finish_basil | undo | redo | new_trial | cancel | help
+pub type Action =
+  | move_alba
+  | move_basil
+  | finish_alba
+  | finish_basil
+  | undo
+  | redo
+  | new_trial
+  | cancel
+  | help
 
 // As a constant, this would need a proof of each key's spelling for the claims in app.stet.
 pub live commands: List<Command<Action>> = [

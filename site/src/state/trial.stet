@@ -48,7 +48,9 @@ pub fn move(knitter: Knitter) {
 }
 
 pub fn finish(knitter: Knitter) {
-  if can_move(knitter) { advance_to(game.workbook.after_finishing(knitter, @order, game.waits)) }
+  if can_move(knitter) {
+    advance_to(game.workbook.after_finishing(knitter, @order, game.waits))
+  }
 }
 
 pub fn undo() {
