@@ -165,6 +165,17 @@ pub proof fn keeps_routines_secret(
 
   claim one.after_finishing(knitter, order, waits) == other.after_finishing(knitter, order, waits)
   claim if not one.setup.is_complete(order) { one.outcome(order) == other.outcome(order) }
+
+  // Both finishes stop at the first turn that can't be taken, so neither is longer.
+  if one.after_finishing(knitter, order, waits) returns first
+      and other.after_finishing(knitter, order, waits) returns second {
+    shorter = min(first.size, second.size)
+    prove first[..shorter] == second[..shorter]
+    prove one.can_move(knitter, first[..shorter], waits) == (shorter < first.size)
+    prove other.can_move(knitter, second[..shorter], waits) == (shorter < second.size)
+    prove one.length(knitter) == other.length(knitter)
+    prove first.size == second.size
+  }
 }
 
 // Two scarves that have shown the player the same things get the same help, whatever their
