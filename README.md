@@ -4,8 +4,9 @@ A puzzle about race conditions, told in wool. Alba and Basil share a row counter
 secret routine of four kinds of step: **read** the counter, **add 1** to the number in mind, **knit**
 the row with that number, and **write** it back. Their scarf keeps coming out wrong.
 
-1. **Run trials.** Choose who moves at each step, with the buttons or the A and B keys. You see the
-   stripes and the count only at the end, and each trial goes in your notebook.
+1. **Run trials.** Choose who moves at each step, with the buttons or the A and B keys, or finish a
+   knitter with one press. You see the stripes and the count only at the end, and each trial goes in
+   your notebook.
 2. **Work out the routines.** Mark each step, and check your theory. A wrong one is answered with a
    trial that it can't explain. If you're stuck, take a hint, watch your theory, or peek.
 3. **Mend the scarf.** Pick a step, and then the other knitter's step that it must wait for. A failed
@@ -97,6 +98,9 @@ These are proved of the functions in rules/, for every call that returns.
 - **The player can't choose an order that the waiting points forbid.** A move is offered just when its
   knitter has a step left, and every turn up to and including it is allowed. (waits.stet,
   workbook.stet)
+- **Finishing a knitter adds only their turns, and keeps those already taken.** Each is a move that
+  was on offer, and it stops just when there's no other. So it never passes a waiting point, and
+  without any it ends at the knitter's last step. (waits.stet, workbook.stet)
 - **Progress always fits its puzzle,** whether it's new, read back or changed. Each waiting point names
   steps that exist, and no step has two. The notebook has only finished orders, each once, and every
   revealed step is right. Saved progress that has been read is taken up just when it fits, and
@@ -141,7 +145,10 @@ fetches a puzzle or opens a workbook (package.stet).
 - **Saving.** That `game.change` opens the newest progress and saves it under the right number, even
   in a tab that hasn't heard of another's save, and that damage to one scarf's entry spares the rest.
 - **That the page plays by the waiting points.** One reliable repair is played at random, with its
-  example, Undo and Redo, and must never go wrong.
+  example, Move, Finish, Undo and Redo, and must never go wrong.
+- **That the page takes the turns that a finish works out,** and shows and records them as it does the
+  Move buttons'. Two tabs are played at random, one with Finish and one without, and compared after
+  each press. Also what's left to redo, that a finish stops a replay, and the focus.
 - **That the page draws nothing secret.** Two scarves that differ only in their routines are played
   side by side, through every position, and their words, labels and steps' icons are compared. So are
   their totals, hints and watched theories.
