@@ -69,7 +69,8 @@ notebook's results, the revealed steps and the marks, and by nothing secret.
 
 ## The rules, and what's proved
 
-These are proved of the functions in rules/, for every call that returns.
+These are proved of the functions in rules/, whenever they give an answer. That the page calls them
+with the right things, and shows and saves what they answer, is only tested.
 
 - **Every trial starts from its puzzle's count, and the steps do what's said above.** The final count
   is what the last writer had in mind, or else the starting count. Each knit adds one stripe, with
@@ -85,10 +86,13 @@ These are proved of the functions in rules/, for every call that returns.
   steps that exist and one waiting point to a step. That's checked each time that a scarf is made,
   and the search goes on until one passes. What's proved is that the check means this.
   (pattern_book.stet, puzzles.stet)
-- **The basket offers another scarf that isn't saved as mended,** if there is one. (pattern_book.stet)
+- **The basket button offers another scarf from 9 on that isn't mended,** if there is one. Finding
+  which are saved as mended is only tested. "Next scarf" and "On to the basket" just go to the next
+  number, mended or not. (pattern_book.stet)
 - **A theory is judged by what can be seen.** One with no blanks passes just when it gives the true
   stripes and count in every order. Otherwise, an order that it gets wrong is found, and is then in
-  the notebook. (theories.stet, workbook.stet)
+  the notebook. Before that check, the page looks for a notebook trial that the theory gets wrong,
+  and that search is only tested. (theories.stet, workbook.stet)
 - **A failed repair comes with a real example.** The waiting points allow that order, and it either
   misses the wanted scarf and count, or leaves both knitters waiting. (repairs.stet, waits.stet)
 - **A repair that passes can't go wrong.** Every allowed order knits the wanted scarf, and somebody
@@ -96,42 +100,46 @@ These are proved of the functions in rules/, for every call that returns.
   out right, and if it isn't, its example is such an order that it forbids. (repairs.stet,
   workbook.stet)
 - **The player can't choose an order that the waiting points forbid.** A move is offered just when its
-  knitter has a step left, and every turn up to and including it is allowed. (waits.stet,
+  knitter has a step left, and every turn up to and including it is allowed. A reliable repair's
+  example is forbidden on purpose, and can still be watched or stepped through. (waits.stet,
   workbook.stet)
-- **Finishing a knitter adds only their turns, and keeps those already taken.** Each is a move that
-  was on offer, and it stops just when there's no other. So it never passes a waiting point, and
-  without any it ends at the knitter's last step. (waits.stet, workbook.stet)
+- **Finishing a knitter adds only their turns, and keeps those already taken.** It goes on for just
+  as long as that knitter may move. So it never passes a waiting point, and if there are none it
+  ends at their last step. (waits.stet, workbook.stet)
 - **Progress always fits its puzzle,** whether it's new, read back or changed. Each waiting point names
   steps that exist, and no step has two. The notebook has only finished orders, each once, and every
-  revealed step is right. Saved progress that has been read is taken up just when it fits, and
-  new progress is blank. (progress.stet, workbook.stet)
+  revealed step is right. Saved progress is used if it fits, and otherwise the scarf starts blank.
+  (progress.stet, workbook.stet)
 - **A peek reveals a routine as far as its first blank or wrong step,** or all of it if there's none.
   It corrects that step alone, and counts as one peek. A revealed step can't be marked again.
   (workbook.stet)
 - **A result is earned, and the best one is kept.** Only a theory or a repair that passes raises it,
-  a repair counts only once the routines are found, and no change to a workbook lowers it.
-  (workbook.stet)
-- **Until the routines are found, a workbook shows only their lengths, and the stripes and count of a
-  finished order,** apart from what a peek or a check of a theory tells. That covers the methods that
-  `keeps_routines_secret` and `help_keeps_routines_secret` list, so add any new one there. It leaves
-  out `check_repair`, which the page offers only afterward. (workbook.stet)
-- **The total is exact.** The list that's counted has each pair that fits once, and nothing else, and
-  there's one just when the notebook has both uninterrupted trials. The true routines always fit.
-  (clues.stet, solos.stet, workbook.stet)
+  and a repair counts only once the routines are found. No trial, mark, peek, hint, waiting point or
+  check lowers it. "Start over" does clear it, and a result that's read from a save isn't checked
+  again. (workbook.stet)
+- **The routines stay secret until they're found.** The rules tell only their lengths, the stripes and
+  count of a finished order, and what a peek or a check of a theory shows. Checking a repair would
+  tell more, and it's only tested that the page doesn't offer that sooner. The proof goes by the
+  methods listed in `keeps_routines_secret` and `help_keeps_routines_secret`, so add any new one
+  there. (workbook.stet)
+- **The total is exact.** It counts each pair that fits once, and nothing else. There's a total just
+  when the notebook has both uninterrupted trials. The true routines always fit. (clues.stet,
+  solos.stet, workbook.stet)
 - **A hint is the first of the five that applies,** with its ties broken as above. A right mark is
   never ruled out. A suggested trial is a complete order that isn't in the notebook, and recording one
   from rule 4 lowers the total. Taking a hint adds one to the count, and changes no mark, trial, peek
   or result. (hints.stet, orders.stet, workbook.stet)
 - **The help gives nothing away.** Two unsolved scarves with the same starting count, notebook
-  results, revealed steps and marks have the same clues to count the total from, the same hint, and
-  the same theory to watch. (workbook.stet)
-- **The difference that's found between a theory's scarf and the real one is the first,** with the
-  stripes ahead of the count, and there's none just when they agree. (theories.stet)
+  results, revealed steps and marks get the same total, the same hint, and the same theory to watch.
+  (workbook.stet)
+- **Watching a theory points out its first difference from the real scarf,** looking at the stripes
+  before the count. It finds none just when they agree. (theories.stet)
 
 Two more rules cover all of the page's handlers, and rest on Stet's experimental model of a page.
-Saved progress is written only by `game.change` and `game.forget`, and the latter is called only after
-the player has said yes to a question (app.stet). The compiler also checks that only state/game.stet
-fetches a puzzle or opens a workbook (package.stet).
+Saved progress is written only by `game.change` and by "Start over" (`game.forget`), and "Start over"
+erases nothing until the player has said yes to a question (app.stet). That it erases just the scarf
+that it asked about is only tested. The compiler also checks that only state/game.stet fetches a
+puzzle or opens its progress (package.stet).
 
 ## What's only tested
 
