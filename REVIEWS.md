@@ -41,3 +41,50 @@ These gaps are among README.md's choices, and the owner has already accepted the
 - **Two tabs that save at the same instant lose one change.** With a peek on scarf 7 and another on
   scarf 8 timed for the same millisecond, one was lost in 20 tries out of 20. That took a script.
 - **A saved result is believed.** Changing `unsolved` to `perfect` in storage awards the rosette.
+
+## 2027-01-09, a second look at the same code (3603daf)
+
+**One bug found,** in how the page is drawn. No wrong answer or lost progress was found.
+
+### The bug: in high contrast, the player can't see their marks
+
+- **Input.** Turn on forced colors, as a Windows contrast theme does. Here that was Chromium's
+  emulation of `forced-colors: active`, which is under Rendering in its developer tools. On a fresh
+  scarf 1, mark Alba's step 1 as Read, change it to Knit, and then mark all eight steps.
+- **The right answer.** Each row shows which kind of step is marked, as it does in ordinary colors.
+  The marks are the player's theory, and a hint such as "Your mark for Alba's step 1 is ruled out"
+  means little to someone who can't see what they marked.
+- **What the page did.** Pictures of the grid when blank and after each of those three changes were
+  identical, pixel for pixel, in both the light theme and the dark one. In ordinary colors all four
+  differ. The marks do count, and a step that's been peeked at can still be read.
+- **In the same mode,** the Move buttons look like plain text, while the Finish buttons keep their
+  outlines. TICKET.md says that the Move buttons stay the most prominent.
+
+### What was tried
+
+All play was in Chromium, on the released site, served from a subfolder.
+
+- Dark mode, forced colors, larger text, a short laptop window, and an emulated touch screen, both
+  upright and sideways. Tab, Enter, Space and the arrow keys, a held key, and other keyboard layouts.
+  Every control and picture in the accessibility tree has a name, in both halves and while watching.
+- By a new model of all 9,999 scarves, trials can always single out the true routines, so no other
+  theory can pass. None has more than 11,881 pairs, as README.md says.
+- 24 scarves solved by hints alone: the handmade eight, and basket ones that start at 0, 1, 2 and 39.
+  On those, the map's fences and the editor's threads for 96 sets of waiting points, and the counter
+  and thought bubbles at 960 turns. All of those, and every total, matched the model.
+- Saves with up to 3,000 mended scarves (3.7 MB), where a press took at most 0.3 s. Opening scarves
+  10 to 1509 by the basket button, which took at most 0.5 s each.
+- Leaving the page, saving in another tab, and coming Back to the cached page. Nothing was lost.
+
+Not tried: another browser, a real phone, a real screen reader or Windows itself. The first review's
+questions and accepted gaps weren't tried again.
+
+### For the owner to decide
+
+- **On a phone held sideways, "Watch it" plays out of sight.** At 844 by 390, find scarf 1's routines,
+  press "Check every order", and then "Watch it". The page scrolls to the beads and buttons, and leaves
+  the counter, the scarf and the thought bubbles above the screen. Upright, they're all in view.
+- **With larger text, a phone's page scrolls sideways.** With the browser's font at 20 px on a screen
+  360 wide, "Mend the scarf" on scarf 8 is 383 wide. At 24 px on one 390 wide, it's 458, and the first
+  half is 427. At the usual 16 px, both fit 320.
+- **The letter keys need a Latin layout.** With a Russian one, the A key doesn't move Alba.
