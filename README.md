@@ -26,13 +26,6 @@ It's written in Stet, whose pages are experimental. It has been tried only in Ch
 In site/src, rules/ has plain functions and their claims, state/ has the vars, and views/ draws. The
 page changes its progress, and learns of the routines, by way of rules/workbook.stet.
 
-## A question for the owner
-
-- **Should Finish stop at a waiting point?** It's meant to take all of a knitter's remaining steps,
-  but the player must never choose an order that the waiting points forbid. That rule comes first, so
-  Finish goes as far as the knitter may, and another press goes on once they're free. It could instead
-  be unavailable until the whole way is clear.
-
 ## Finishing a knitter
 
 "Finish Alba" and "Finish Basil", or Shift+A and Shift+B, work in both halves of a puzzle.
