@@ -48,6 +48,12 @@
   background: color-mix(in srgb, var(--knitter) 12%, var(--sheet));
 }
 
+/* A contrast theme takes away the fill, so a heavy border stands in for it. */
+@media (forced-colors: active) {
+  .mover { padding-block: calc(0.55rem - 4px); border: 4px solid }
+  .mover[aria-disabled="true"] { border-color: GrayText; color: GrayText; opacity: 0.6 }
+}
+
 /* Beside the desk, the trial has to fit the window's height, so it has no room for another row. */
 @media (min-width: 62rem) {
   .choices { grid-template-columns: 1fr min-content }

@@ -35,3 +35,10 @@ label.chosen { background: var(--knitter); color: var(--on-knitter) }
 
 /* The radio button is invisible, and covers its label. */
 input { position: absolute; inset: 0; width: 100%; height: 100%; margin: 0; opacity: 0 }
+
+/* A mark is a fill, the focus is a ring inside one step, and a hint goes round the whole row. */
+@media (forced-colors: active) {
+  label.chosen { forced-color-adjust: none; background: Highlight; color: HighlightText }
+  label:has(:focus-visible) { outline-color: currentColor; outline-offset: -3px }
+  .guess.hinted { outline-style: dashed }
+}

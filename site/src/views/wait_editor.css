@@ -22,6 +22,12 @@ h4 { color: var(--knitter); font-size: 1rem }
 .steps button[aria-pressed="true"] { background: var(--knitter); color: var(--on-knitter) }
 .steps.invited button { border-color: var(--knitter) }
 
+/* A contrast theme draws even a transparent border. */
+@media (forced-colors: active) {
+  .steps button { border-style: solid }
+  .steps.invited button { border: 2px dashed Highlight }
+}
+
 .thread { fill: var(--knitter) }
 .cord { fill: none; stroke: var(--knitter); stroke-width: 2.5 }
 .pause { stroke: var(--on-knitter); stroke-width: 2.2 }
