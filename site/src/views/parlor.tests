@@ -1,6 +1,6 @@
-import test_tabs { BrowserTab, css, open_tab }
+import test_tabs { BrowserTab, css, open_tab, wait }
 import ../rules/knitters { Step, routine }
-import ./player { mark, play, shown }
+import ./player { mark, open_repair, play, shown }
 
 with test_tabs
 
@@ -90,4 +90,28 @@ test "two pairs of routines get the same total, hints and watched theory from th
   }
 
   expect shown(twins[1], ".conclusion") == "Your theory and the real trial agree."
+}
+
+// Lets an order play to its last step, and looks at the room before and after each one.
+fn expect_room_stays_in_view(tab: BrowserTab, width: Int, height: Int) {
+  wait(400ms)
+  loop {
+    for part in tab.bounding_boxes(css(".counter, .thought, .hanging-scarf")) {
+      expect 0.0 <= part.x and part.x + part.width <= F64(width)
+      expect 0.0 <= part.y and part.y + part.height <= F64(height)
+    }
+
+    if tab.count(css(".play .bead:not(.taken)")) == 0 { return }
+    wait(800ms)
+  }
+}
+
+test "on a phone, upright or sideways, Watch it plays in view" {
+  set_time_limit(120s)
+  (scarf, width, height) =
+    each((1, 844, 390), (1, 667, 375), (8, 844, 390), (8, 667, 375), (1, 390, 844))
+  tab = open_repair(scarf)
+  tab.resize(width, height)
+  for label in ["Check every order", "Watch it"] { tab.click(label) }
+  expect_room_stays_in_view(tab, width, height)
 }
