@@ -1,6 +1,6 @@
 import test_tabs { BrowserTab, css, open_tab, wait }
 import ../rules/knitters { Step, routine }
-import ./player { mark, open_repair, play, shown }
+import ./player { add_waits, mark, open_repair, open_with_both_trials, play, shown }
 
 with test_tabs
 
@@ -99,6 +99,9 @@ fn expect_room_stays_in_view(tab: BrowserTab, width: Int, height: Int) {
     for part in tab.bounding_boxes(css(".counter, .thought, .hanging-scarf")) {
       expect 0.0 <= part.x and part.x + part.width <= F64(width)
       expect 0.0 <= part.y and part.y + part.height <= F64(height)
+      if tab.count(css(".toast")) > 0 {
+        expect not tab.bounding_boxes(css(".toast")).any(toast => toast.overlaps(part))
+      }
     }
 
     if tab.count(css(".play .bead:not(.taken)")) == 0 { return }
@@ -113,5 +116,41 @@ test "on a phone, upright or sideways, Watch it plays in view" {
   tab = open_repair(scarf)
   tab.resize(width, height)
   for label in ["Check every order", "Watch it"] { tab.click(label) }
+  expect_room_stays_in_view(tab, width, height)
+}
+
+table Offer | words: Str                        | button: Str {
+  theory    | "This theory gets trial 2 wrong." | "Watch my theory on trial 1"
+  spoiled   | "This order spoils the scarf"     | "Watch it"
+  stuck     | "They both end up waiting"        | "Watch it"
+  reliable  | "The scarf is reliable!"          | "Watch it"
+}
+
+// Plays the longest scarf until there's something to watch, and a theory's toast is still up.
+fn open_at(offer: Offer) -> BrowserTab {
+  if offer == :theory {
+    tab = open_with_both_trials(8)
+    mark(tab, "KKKKKKKK", "KKKKKKKK")
+    tab.click("Check my theory")
+    return tab
+  }
+
+  tab = open_repair(8)
+  if offer == :stuck { add_waits(tab, "A8<B5 B5<A6") }
+  if offer == :reliable { add_waits(tab, "A4<B1 B4<A5 A8<B5") }
+  tab.click("Check every order")
+  tab
+}
+
+test "whatever is watched, on any shape of screen, plays in view with nothing over it" {
+  set_time_limit(120s)
+  offer = Offer.all[each(0..Offer.all.size)]
+
+  // The room is at its largest just under 992, where the page goes into two columns.
+  (width, height) = each((320, 568), (667, 375), (991, 375), (992, 375), (1920, 375), (1280, 660))
+  tab = open_at(offer)
+  tab.resize(width, height)
+  expect tab.is_visible(offer.words) and tab.count(css(".toast")) == 1
+  tab.click(offer.button)
   expect_room_stays_in_view(tab, width, height)
 }
