@@ -41,7 +41,7 @@ view Entry(number: Int, order: Order) {
         class="small watch"
         id="watch-{number}"
         aria-label="Watch my theory on trial {number}"
-        on.click={rehearsal.begin(number)}
+        on.click={watch_theory(number)}
       >
         <Icon name={icons.play}/>"Watch my theory"
       </button>
@@ -53,4 +53,9 @@ view Entry(number: Int, order: Order) {
       </div>
     }
   </li>
+}
+
+fn watch_theory(number: Int) {
+  deduction.dismiss_toasts()
+  rehearsal.begin(number)
 }

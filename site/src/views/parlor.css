@@ -1,4 +1,13 @@
-.parlor { display: block; width: 100%; border-radius: 10px; user-select: none }
+/* The room is half as high as it's wide, and has to fit the screen under a watched theory's heading. */
+.parlor {
+  display: block;
+  width: min(100%, 2 * (100svh - 4.5rem));
+  margin-inline: auto;
+  border-radius: 10px;
+  scroll-margin: 0.5rem;
+  user-select: none;
+}
+
 text { font-weight: 700; text-anchor: middle }
 
 .wall { fill: light-dark(#f3e0c3, #4a3a3c) }

@@ -20,6 +20,7 @@ live in_view: Outcome? = rehearsal.current?.so_far() else trial.in_view
 pub view Parlor() {
   <svg
     class="parlor"
+    id="parlor"
     class.unveiled={@in_view is not none}
     viewBox="-320 0 640 320"
     role="img"

@@ -4,6 +4,7 @@ import ../rules/mistakes { mistakes }
 import ../rules/pattern_book { last_handmade, number_after }
 import ../rules/repairs { Verdict }
 import ../rules/trials { Order, turns_of }
+import ../state/deduction
 import ../state/game
 import ../state/trial
 import ./scarf { Scarf }
@@ -83,7 +84,11 @@ view Example(order: Order) {
 }
 
 fn watch(order: Order) {
+  deduction.dismiss_toasts()
+
+  // If the whole trial doesn't fit the screen, it's the room that has to show.
   Window.scroll_into_view("trial")
+  Window.scroll_into_view("parlor")
   trial.replay(order)
 }
 
