@@ -6,9 +6,9 @@ from itertools import combinations
 from pathlib import Path
 
 from lib.chromium import run_tests
+from lib.player import BOTH_TRIALS, FIND_ROUTINES, marks
 
 SCHEMES = ["light", "dark"]
-BOTH_TRIALS = ["Finish Alba", "Finish Basil", "New trial", "Finish Basil", "Finish Alba"]
 
 
 def plainly_differ(one, other):
@@ -88,14 +88,11 @@ def a_mark_alone_is_filled_in_and_the_focus_and_a_hint_show_beside_it(tab):
 def screens(tab):
     """Plays a basket scarf, and stops at screens that between them have each state."""
     tab.open_fresh(9)
-    tab.click(*BOTH_TRIALS, "Peek at Alba")
-    tab.click(*[f"Alba {n}: Knit" for n in range(2, 6)], *[f"Basil {n}: Knit" for n in range(1, 5)])
-    tab.click("Hint")
+    tab.click(*BOTH_TRIALS, "Peek at Alba", *marks("Knit", alba=5, basil=4), "Hint")
     yield
     tab.click("Watch my theory on trial 1", *["Step forward"] * 9)
     yield
-    tab.click(*["Peek at Alba", "Peek at Basil"] * 4, "Check my theory", "Dismiss")
-    tab.click("Alba's step 1 (Read)")
+    tab.click(*FIND_ROUTINES, "Dismiss", "Alba's step 1 (Read)")
     yield
     tab.click("Scarf 1")
     yield

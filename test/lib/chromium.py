@@ -62,6 +62,10 @@ class Tab:
             width=width, height=height, deviceScaleFactor=1, mobile=False,
         )
 
+    def set_font_size(self, pixels):
+        """Changes the browser's own setting, which media queries go by too."""
+        self.send("Page.setFontSizes", fontSizes={"standard": pixels})
+
     def set_colors(self, scheme, is_forced):
         features = [
             {"name": "prefers-color-scheme", "value": scheme},
