@@ -54,10 +54,19 @@
   .mover[aria-disabled="true"] { border-color: GrayText; color: GrayText; opacity: 0.6 }
 }
 
-/* Beside the desk, the trial has to fit the window's height, so it has no room for another row. */
-@media (min-width: 62rem) {
+/* With large text on a phone, each knitter needs a row. */
+@media (width < 20rem) {
+  .movers { grid-template-columns: 1fr }
+}
+
+/* Finish then goes next to Move. So it does beside the desk, where the trial has to fit the window's
+   height, and has no room for another row. */
+@media (width < 20rem), (min-width: 62rem) {
   .choices { grid-template-columns: 1fr min-content }
   .finisher { height: auto; padding: 0 0.5rem; line-height: 1.25; white-space: normal }
+}
+
+@media (min-width: 62rem) {
   .mover { padding-right: 1.5rem }
   .mover kbd { right: 0.4rem }
 }

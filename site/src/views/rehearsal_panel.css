@@ -10,6 +10,10 @@ dl { display: grid; gap: 0.3rem 0.6rem; align-items: center; margin: 0 }
 dt { font-size: 0.85rem; font-weight: 600 }
 dd { margin: 0 }
 
+@media (width < 20rem) {
+  .buttons button { flex-direction: column; gap: 0; height: auto; padding: 0.3rem 0.2rem }
+}
+
 @media (min-width: 30rem) {
   dl { grid-template-columns: auto minmax(0, 1fr); row-gap: 0.5rem }
 }

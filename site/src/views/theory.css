@@ -1,6 +1,6 @@
 .routines {
   display: grid;
-  grid-template-columns: repeat(auto-fit, minmax(16.5rem, 1fr));
+  grid-template-columns: repeat(auto-fit, minmax(min(16.5rem, 100%), 1fr));
   gap: 0.5rem 1.1rem;
   align-items: start;
 }
@@ -35,6 +35,12 @@ label.chosen { background: var(--knitter); color: var(--on-knitter) }
 
 /* The radio button is invisible, and covers its label. */
 input { position: absolute; inset: 0; width: 100%; height: 100%; margin: 0; opacity: 0 }
+
+/* With large text on a phone, a step's word goes under its icon. */
+@media (width < 20rem) {
+  label { flex-direction: column; gap: 0; padding-block: 0.25rem }
+  footer { flex-wrap: wrap }
+}
 
 /* A mark is a fill, the focus is a ring inside one step, and a hint goes round the whole row. */
 @media (forced-colors: active) {

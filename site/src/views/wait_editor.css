@@ -1,15 +1,29 @@
-.editor { display: grid; flex: 1 1 17rem; grid-template-columns: 1fr 5rem 1fr; align-items: start }
+/* The steps and threads are all measured in --unit, so that they stay in line. It's a rem, unless
+   large text on a phone leaves no room for that. The words keep their size either way. */
+.editor {
+  --unit: min(1rem, 5vw);
+  display: grid;
+  flex: 1 1 17rem;
+  grid-template-columns: 1fr calc(5 * var(--unit)) 1fr;
+  align-items: start;
+}
 
-/* The threads are drawn at 16 units to the rem, with a step every 2.25rem. */
-.steps { display: grid; grid-auto-rows: 2rem; grid-template-rows: 1.5rem; gap: 0.25rem }
-.threads { width: 5rem; margin-top: 1.75rem; overflow: visible }
+/* The threads are drawn at 16 to the unit, with a step every 2.25 units. */
+.steps {
+  display: grid;
+  grid-auto-rows: calc(2 * var(--unit));
+  grid-template-rows: 1.5rem;
+  gap: calc(0.25 * var(--unit));
+}
+
+.threads { width: 100%; margin-top: calc(1.5rem + 0.25 * var(--unit)); overflow: visible }
 
 h4 { color: var(--knitter); font-size: 1rem }
 
 .steps button {
   justify-content: start;
   gap: 0.4rem;
-  height: 2rem;
+  height: auto;
   min-height: 0;
   padding: 0 0.6rem;
   border: 1px dashed transparent;
@@ -21,6 +35,11 @@ h4 { color: var(--knitter); font-size: 1rem }
 .steps button:hover { background: color-mix(in srgb, var(--knitter) 24%, var(--sheet)) }
 .steps button[aria-pressed="true"] { background: var(--knitter); color: var(--on-knitter) }
 .steps.invited button { border-color: var(--knitter) }
+
+@media (width < 20rem) {
+  .steps button { gap: 3px; padding: 0 3px }
+  .steps button :global(svg) { width: var(--unit); height: var(--unit) }
+}
 
 /* A contrast theme draws even a transparent border. */
 @media (forced-colors: active) {
