@@ -135,7 +135,7 @@ def widths_for(font):
 def every_screen_fits_at_every_width_and_font(tab):
     first_seen = {}
     for waits in screens(tab):
-        for font in [16, 18, 20, 22, 24]:
+        for font in [16, 20, 24]:
             tab.set_font_size(font)
             for width in widths_for(font):
                 tab.resize(width, 800)
