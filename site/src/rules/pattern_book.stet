@@ -77,7 +77,20 @@ fn setup(start: Count, alba: Str, basil: Str) -> Setup {
   Setup { start, routines: Pair { alba: routine(alba), basil: routine(basil) } }
 }
 
-pub fn number_after(number: Int) -> Int { number % last_number + 1 }
+// Where a verdict's link leads.
+pub fn number_after(current: PuzzleNumber, mended: Set<Int>) -> Int {
+  // While a later scarf is still to do, the link skips none of them, and opens none that's mended.
+  claim every later in (current + 1)..=last_number {
+    if not mended.has(later) { current < result <= later and not mended.has(result) }
+  }
+
+  // With no later handmade scarf to do, it agrees with the basket button.
+  claim if every later in (current + 1)..=last_handmade { mended.has(later) } {
+    result == next_unmended(current, mended)
+  }
+
+  current % last_number + 1
+}
 
 // The next puzzle from the basket that hasn't been mended, so that a player can carry on there.
 pub fn next_unmended(current: PuzzleNumber, mended: Set<Int>) -> Int {

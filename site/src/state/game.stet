@@ -3,7 +3,7 @@ import json { Json }
 import router
 import storage
 import ../rules/knitters { Knitter, Step }
-import ../rules/pattern_book { PuzzleNumber, next_unmended, puzzle_numbered }
+import ../rules/pattern_book { PuzzleNumber, next_unmended, number_after, puzzle_numbered }
 import ../rules/progress { Progress, Standing }
 import ../rules/puzzles { Puzzle }
 import ../rules/trials { Setup }
@@ -84,13 +84,17 @@ pub fn title_and_standing(puzzle_number: PuzzleNumber) -> (Text, Standing) {
   (its_puzzle.title, workbook_for(puzzle_number, its_puzzle).progress.standing)
 }
 
-pub fn next_from_basket() -> Int {
+pub fn next_from_basket() -> Int { next_unmended(@number, saved_as_mended()) }
+
+pub fn next_from_verdict() -> Int { number_after(@number, saved_as_mended()) }
+
+fn saved_as_mended() -> Set<Int> {
   var mended = Set<Int>()
   for scarf, its_progress in @saved.value.puzzles {
     if its_progress.standing is :reliable | :perfect { mended.add(scarf) }
   }
 
-  next_unmended(@number, mended)
+  mended
 }
 
 // Changes the progress on the open puzzle, and saves it. It starts from the newest saved progress,

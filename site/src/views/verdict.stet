@@ -1,7 +1,7 @@
 // What came of checking a repair, with the order that shows it.
 import icons { Icon }
 import ../rules/mistakes { mistakes }
-import ../rules/pattern_book { last_handmade, number_after }
+import ../rules/pattern_book { last_handmade }
 import ../rules/repairs { Verdict }
 import ../rules/trials { Order, turns_of }
 import ../state/deduction
@@ -93,7 +93,7 @@ fn watch(order: Order) {
 }
 
 view NextScarf() {
-  <a class="button primary" href="?scarf={number_after(game.number)}">
+  <a class="button primary" href="?scarf={game.next_from_verdict()}">
     if game.number == last_handmade { "On to the basket" } else { "Next scarf" }
     <Icon name={icons.arrow_right}/>
   </a>
