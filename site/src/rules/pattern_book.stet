@@ -78,7 +78,7 @@ fn setup(start: Count, alba: Str, basil: Str) -> Setup {
 }
 
 // Where a verdict's link leads.
-pub fn number_after(current: PuzzleNumber, mended: Set<Int>) -> Int {
+pub fn next_to_mend(current: PuzzleNumber, mended: Set<Int>) -> Int {
   // While a later scarf is still to do, the link skips none of them, and opens none that's mended.
   claim every later in (current + 1)..=last_number {
     if not mended.has(later) { current < result <= later and not mended.has(result) }
@@ -89,7 +89,11 @@ pub fn number_after(current: PuzzleNumber, mended: Set<Int>) -> Int {
     result == next_unmended(current, mended)
   }
 
-  current % last_number + 1
+  for candidate in (current + 1)..=last_handmade {
+    if not mended.has(candidate) { return candidate }
+  }
+
+  next_unmended(current, mended)
 }
 
 // The next puzzle from the basket that hasn't been mended, so that a player can carry on there.

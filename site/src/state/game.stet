@@ -3,7 +3,9 @@ import json { Json }
 import router
 import storage
 import ../rules/knitters { Knitter, Step }
-import ../rules/pattern_book { PuzzleNumber, next_unmended, number_after, puzzle_numbered }
+import ../rules/pattern_book {
+  PuzzleNumber, last_handmade, next_to_mend, next_unmended, puzzle_numbered,
+}
 import ../rules/progress { Progress, Standing }
 import ../rules/puzzles { Puzzle }
 import ../rules/trials { Setup }
@@ -86,7 +88,16 @@ pub fn title_and_standing(puzzle_number: PuzzleNumber) -> (Text, Standing) {
 
 pub fn next_from_basket() -> Int { next_unmended(@number, saved_as_mended()) }
 
-pub fn next_from_verdict() -> Int { number_after(@number, saved_as_mended()) }
+pub fn next_from_verdict() -> Int {
+  // A handmade scarf whose save doesn't fit is shown as unsolved, so it's still to do.
+  var mended = saved_as_mended()
+  for scarf in 1..=last_handmade {
+    (_, standing) = title_and_standing(scarf)
+    if standing == :unsolved { _ = mended.swap_remove(scarf) }
+  }
+
+  next_to_mend(@number, mended)
+}
 
 fn saved_as_mended() -> Set<Int> {
   var mended = Set<Int>()

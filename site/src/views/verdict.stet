@@ -93,8 +93,10 @@ fn watch(order: Order) {
 }
 
 view NextScarf() {
-  <a class="button primary" href="?scarf={game.next_from_verdict()}">
-    if game.number == last_handmade { "On to the basket" } else { "Next scarf" }
+  live next = game.next_from_verdict()
+
+  <a class="button primary" href="?scarf={@next}">
+    if game.number <= last_handmade < @next { "On to the basket" } else { "Next scarf" }
     <Icon name={icons.arrow_right}/>
   </a>
 }
