@@ -14,6 +14,8 @@ import tempfile
 import threading
 import time
 
+ALT, CTRL, META, SHIFT = 1, 2, 4, 8
+
 
 class QuietFiles(http.server.SimpleHTTPRequestHandler):
     def log_message(self, *_):
@@ -93,6 +95,12 @@ class Tab:
                 label,
             )
             self.settle()
+
+    def press(self, typed, place, modifiers=0):
+        """Presses the key that's at a place such as "KeyA" on a US keyboard."""
+        for kind in ["keyDown", "keyUp"]:
+            self.send("Input.dispatchKeyEvent", type=kind, key=typed, code=place, modifiers=modifiers)
+        self.settle()
 
     def texts(self, selector):
         return self.run("it => [...document.querySelectorAll(it)].map(e => e.textContent)", selector)
