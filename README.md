@@ -26,6 +26,14 @@ It's written in Stet, whose pages are experimental. It has been tried only in Ch
 In site/src, rules/ has plain functions and their claims, state/ has the vars, and views/ draws. The
 page changes its progress, and learns of the routines, by way of rules/workbook.stet.
 
+## The keys
+
+A and B move Alba and Basil, and finish them with Shift. U undoes, R redoes and N starts a new trial.
+
+**A key that types something outside ASCII counts as the letter at its place on a US keyboard.** Any
+other key goes by what it types. So Alba is moved by "ф" on a Russian keyboard, and by "a" on a
+French one.
+
 ## Finishing a knitter
 
 "Finish Alba" and "Finish Basil", or Shift+A and Shift+B, work in both halves of a puzzle.

@@ -26,7 +26,10 @@ view Page() {
 
   <div
     class="page"
-    on.keydown={if @listener.press(event, commands.commands) is some(id) { commands.run(id) }}
+    on.keydown={
+      press = commands.in_latin(event)
+      if @listener.press(press, commands.commands) is some(id) { commands.run(id) }
+    }
   >
     <Masthead/>
     <main>

@@ -98,8 +98,15 @@ class Tab:
 
     def press(self, typed, place, modifiers=0):
         """Presses the key that's at a place such as "KeyA" on a US keyboard."""
-        for kind in ["keyDown", "keyUp"]:
-            self.send("Input.dispatchKeyEvent", type=kind, key=typed, code=place, modifiers=modifiers)
+        if len(typed) > 1 and not typed.isascii():
+            # The protocol would empty a key that types two letters, as Arabic's B does.
+            held = {"altKey": ALT, "ctrlKey": CTRL, "metaKey": META, "shiftKey": SHIFT}
+            event = {name: bool(modifiers & bit) for name, bit in held.items()}
+            event.update(key=typed, code=place, bubbles=True)
+            self.run("it => document.body.dispatchEvent(new KeyboardEvent('keydown', it))", event)
+        else:
+            for kind in ["keyDown", "keyUp"]:
+                self.send("Input.dispatchKeyEvent", type=kind, key=typed, code=place, modifiers=modifiers)
         self.settle()
 
     def texts(self, selector):

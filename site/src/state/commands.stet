@@ -31,6 +31,13 @@ pub live commands: List<Command<Action>> = [
   Command { id: :help, label: "How to play", keys: "?" },
 ]
 
+// A key that types something outside ASCII counts as the letter at its place on a US keyboard.
+pub fn in_latin(press: KeyEvent) -> KeyEvent {
+  if press.key.bytes.all(byte => byte < 128) { return press }
+  letter = press.code.strip_prefix("Key") else return press
+  KeyEvent { ..press, key: letter.lower_ascii() }
+}
+
 pub var is_help_open = false
 
 pub fn close_help() { @is_help_open = false }
