@@ -20,7 +20,7 @@ It's written in Stet, whose pages are experimental. It has been tried only in Ch
 
     stet run --watch                  # serves the page, and needs Node 22.15 or later
     stet prove --thorough
-    stet test --thorough --scripts    # a few of the tests need Chromium
+    stet test --thorough --scripts    # some tests need Chromium, and three scripts Python 3.10 too
     stet release                      # writes the site to site/dist
 
 In site/src, rules/ has plain functions and their claims, state/ has the vars, and views/ draws. The
@@ -68,6 +68,24 @@ notebook's results, the revealed steps and the marks, and by nothing secret.
   first difference from the real result. It records nothing. It ends when a mark or the scarf changes,
   on a peek or a check, or when another trial is started or shown.
 
+## Going on to another scarf
+
+A verdict's link goes to the first later handmade scarf that isn't mended, and otherwise where the
+basket button does. Mended means reliable or better. The link says "On to the basket" just when it
+leads from a handmade scarf to a basket one, and otherwise "Next scarf". The numbered buttons and
+addresses open any scarf.
+
+## Screens, text and contrast
+
+- **What's watched is in view.** "Watch it" and "Watch my theory" bring the counter, the thought
+  bubbles and the scarf wholly onto the screen, down to 667 by 375, and dismiss any toast. The room
+  is never taller than the screen.
+- **The page doesn't scroll sideways** from 360 wide with a font of up to 24 px, or from 320 with the
+  usual one. Each control is whole and inside its panel, the text stays large, and each thread joins
+  its own two steps.
+- **In a contrast theme,** a mark is filled in, the focus is a ring inside one step, and a hint is a
+  dashed line round the row. The Move buttons have a heavy border, which dims when they're unavailable.
+
 ## The rules, and what's proved
 
 These are proved of the functions in rules/, whenever they give an answer. That the page calls them
@@ -88,8 +106,10 @@ with the right things, and shows and saves what they answer, is only tested.
   and the search goes on until one passes. What's proved is that the check means this.
   (pattern_book.stet, puzzles.stet)
 - **The basket button offers another scarf from 9 on that isn't mended,** if there is one. Finding
-  which are saved as mended is only tested. "Next scarf" and "On to the basket" just go to the next
-  number, mended or not. (pattern_book.stet)
+  which are saved as mended is only tested. (pattern_book.stet)
+- **While a later scarf is still to do, a verdict's link goes to the first such one.** With no later
+  handmade one to do, it agrees with the basket button. Finding which are mended, and the link's
+  words, are only tested. (pattern_book.stet)
 - **A theory is judged by what can be seen.** One with no blanks passes just when it gives the true
   stripes and count in every order. Otherwise, an order that it gets wrong is found, and is then in
   the notebook. Before that check, the page looks for a notebook trial that the theory gets wrong,
@@ -163,10 +183,22 @@ puzzle or opens its progress (package.stet).
   their totals, hints and watched theories.
 - **When a hint or a watched theory comes and goes,** that a hint is counted just once, and that
   watching saves nothing. That progress from before there were hints still opens.
+- **That what's watched stays in view,** with no toast over it, for each verdict and for a theory, on
+  screens from 320 by 568 to 1920 by 375.
+- **High contrast, large text and other keyboards.** Stet's test tabs can't set these, so scripts
+  drive Chromium. test/high_contrast.py compares pixels in a light and a dark theme, for each state
+  that a control can be in. test/large_text.py measures each kind of screen of scarf 8, at about 25
+  widths with fonts of 16, 20 and 24 px. test/keyboards.py presses keys as other layouts send them. To
+  run one alone, use `stet build`, and then `SITE=site/tmp/site test/keyboards.py`.
 - The rest of the page: that it passes the right things to the rules, and shows the right words,
-  figures and drawings. The keys and a phone's width are tested too.
+  figures and drawings.
 
 The judge, the total and the hints are also compared with slow models.
+
+The themes, phones and keyboards are Chromium's emulations. The real ones can only be checked by hand,
+and haven't been. On Windows, turn on a contrast theme, mark a step and finish Alba. On a phone, set
+the browser's font to 24 px, play scarf 8, and press "Watch it" with the phone sideways. With a
+Russian layout, press the A key.
 
 Speed is only measured by hand. On scarf 8 in Chromium, a hint took up to 0.3 s and a new total about
 0.05 s. No scarf has more than its 11,881 pairs. A mark, or a move that doesn't finish a new trial,
@@ -191,7 +223,8 @@ doesn't count them again.
 - A scarf whose saved progress doesn't fit, or can't be read, starts afresh, and the others keep
   theirs. If the saved text as a whole can't be read, they all do. The player isn't told.
 - A saved result is believed. Someone who edits it by hand can award themselves a rosette, and the
-  basket passes over a scarf that's saved as mended, even if that progress no longer fits.
+  basket passes over a scarf that's saved as mended, even if that progress no longer fits. A
+  verdict's link does too, but not for a handmade scarf, whose button shows that it has started afresh.
 - If two tabs save within a few milliseconds, one change can be lost, even on different scarves.
 - Changing the habits, the generator or what counts as fair would change the scarves from 9 on, and
   the tests refuse that. Give new scarves new numbers.
