@@ -186,10 +186,11 @@ puzzle or opens its progress (package.stet).
 - **That what's watched stays in view,** with no toast over it, for each verdict and for a theory, on
   screens from 320 by 568 to 1920 by 375.
 - **High contrast, large text and other keyboards.** Stet's test tabs can't set these, so scripts
-  drive Chromium. test/high_contrast.py compares pixels in a light and a dark theme, for each state
-  that a control can be in. test/large_text.py measures each kind of screen of scarf 8, at about 25
-  widths with fonts of 16, 20 and 24 px. test/keyboards.py presses keys as other layouts send them. To
-  run one alone, use `stet build`, and then `SITE=site/tmp/site test/keyboards.py`.
+  drive Chromium. test/high_contrast.py compares pixels in a light and a dark theme, for the marks,
+  the buttons, and the states that the views turn on and off. test/large_text.py measures each kind of
+  screen of scarf 8, at about 25 widths with fonts of 16, 20 and 24 px. test/keyboards.py presses keys
+  as other layouts send them. To run one alone, use `stet build`, and then
+  `SITE=site/tmp/site test/keyboards.py`.
 - The rest of the page: that it passes the right things to the rules, and shows the right words,
   figures and drawings.
 
