@@ -62,6 +62,17 @@ test "starting over asks first, and forgets only the open scarf" {
   expect order_in(tab, "#trial") == "Order: nobody has moved"
 }
 
+test "the browser's Back closes the question about starting over, and nothing is forgotten" {
+  open_repair(2).close()
+  tab = open_repair(1)
+  for label in ["Scarf 2", "Start over"] { tab.click(label) }
+  expect tab.is_visible("Unravel scarf 2?")
+  tab.back()
+  expect not tab.is_visible("Unravel scarf 2?") and shown(tab, "h2") == "1. Casting On"
+  expect tab.attribute("Scarf 1", "data-tip") == "Casting On: routines found"
+  expect tab.attribute("Scarf 2", "data-tip") == "Counting Chickens: routines found"
+}
+
 test "starting over clears a trial that was played while the routines were secret" {
   tab = open_tab("/")
   play(tab, "AAAABBBB")

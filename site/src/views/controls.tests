@@ -113,6 +113,22 @@ test "finishing keeps the undone turns, unless it takes a different one" {
   expect order_in(tab, "#trial") == "Order: Alba 1–4, Basil 1"
 }
 
+test "a trial from the notebook can be undone partway, and finished as a new one" {
+  tab = open_tab("/")
+  play(tab, "AAAABBBB")
+  tab.click("New trial")
+  play(tab, "BBBBAAAA")
+  tab.click("Show trial 1")
+  for _ in 0..5 { tab.click("Undo") }
+  tab.click("Finish Basil")
+  expect tab.is_disabled("Redo") and shown(tab, ".thought") == "? ?"
+  expect tab.count(css(".entry")) == 2
+  tab.click("Finish Alba")
+  expect order_in(tab, "#trial") == "Order: Alba 1–3, Basil 1–4, Alba 4"
+  expect shown(tab, ".counter text, .hanging-scarf .patch") == "4 A4 B4"
+  expect shown(tab, "[aria-current=true] > .icon") == "3" and shown(tab, ".total b") == "2 pairs"
+}
+
 test "a knitter can be finished during the repair, in full view, and nothing is recorded" {
   tab = open_repair(2)
   saved = tab.stored(:local, "two-knitters")

@@ -68,6 +68,16 @@ test "a fresh scarf's hints lead through both trials to a step, and are counted 
   expect taken(tab) == "3 hints taken"
 }
 
+test "on a basket scarf, the first step that can be worked out may be Basil's" {
+  tab = open_tab("/?scarf=9")
+  for label in ["Hint", "Run it", "Hint", "Run it"] { tab.click(label) }
+  expect scarf_in(tab, ".entry:last-child .observed") == "A30 B31 31"
+  expect scarf_in(tab, ".entry:first-child .observed") == "B30 A31 31"
+  expect total(tab) == "28 pairs"
+  expect ask_for_hint(tab) == "Basil's step 1 can be worked out now."
+  expect taken(tab) == "3 hints taken"
+}
+
 test "a mark that's ruled out comes before a blank that's settled" {
   tab = open_with_both_trials(1)
   tab.click("Basil 2: Knit")

@@ -70,6 +70,18 @@ test "the end points out the first difference of any kind" {
   expect shown(tab, ".conclusion") == conclusion and shown(tab, ".ringed") == ringed
 }
 
+test "a theory that knits nothing has an empty scarf, and the knitters don't judge it" {
+  tab = open_with_both_trials(3)
+  expect shown(tab, ".total b") == "4 pairs"
+  mark(tab, "RRRRRR", "RRRR")
+  tab.click("Watch my theory on trial 1")
+  wait(10s)
+  expect scarf_in(tab, ".real") == "A1 A2 B3 3"
+  expect tab.attribute(css(".parlor"), "aria-label") == "Your theory so far. No rows. Count 0."
+  expect shown(tab, ".conclusion") == "Stripe 1 is missing. Your theory doesn't give Alba's row 1."
+  expect tab.count(css("[data-mood=busy]")) == 2 and tab.count(css("[data-mood=dismayed]")) == 0
+}
+
 test "it can be paused, stepped either way as far as its ends, and played again" {
   tab = watch_wrong_theory()
   wait(900ms)
@@ -105,6 +117,18 @@ test "the player can't choose who moves, and finds the trial in progress as it w
   expect tab.is_focused("Watch my theory on trial 3") and tab.count(css(".entry")) == 3
   expect shown(tab, "#trial .bead.taken") == "1 1 2 2 3 3 4"
   expect shown(tab, ".counter text, .hanging-scarf .patch, .thought") == "? ?"
+}
+
+test "while the help is open the keys don't reach it, and Escape closes the help first" {
+  tab = open_with_both_trials(1)
+  mark(tab, "RAKW", "RAKW")
+  for label in ["Watch my theory on trial 1", "Pause"] { tab.click(label) }
+  tab.press("?")
+  expect tab.count(css(".help")) == 1
+  for key in ["r", "escape"] { tab.press(key) }
+  expect tab.count(css(".help")) == 0 and order_in(tab, "#rehearsal") == "Order: nobody has moved"
+  tab.press("escape")
+  expect not is_watching(tab)
 }
 
 test "it ends with a mark, another scarf, a peek, a check or another trial" {

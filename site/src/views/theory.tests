@@ -33,6 +33,25 @@ test "a wrong theory that fits the notebook is answered with one new trial" {
   expect scarf_in(tab, ".predicted") == "B6 A6 6"
 }
 
+test "a second check points to the latest trial that's wrong, and watching it ends both toasts" {
+  tab = open_tab("/?scarf=2")
+  play(tab, "AAAABBBB")
+  mark(tab, "RAKW", "RAKW")
+  tab.click("Check my theory")
+  expect tab.is_visible("Not quite. Trial 2 is a new one that shows why.")
+  for order in ["BBBAAABA", "BBBBAAAA"] {
+    tab.click("New trial")
+    play(tab, order)
+  }
+
+  tab.click("Check my theory")
+  expect tab.is_visible("Not quite. Look again at trial 3.") and tab.count(css(".toast")) == 2
+  expect order_in(tab, "#trial") == "Order: Basil 1–3, Alba 1–3, Basil 4, Alba 4"
+  expect tab.count(css(".entry")) == 4
+  tab.click("Watch my theory on trial 3")
+  expect tab.count(css(".toast")) == 0
+}
+
 test "a peek reveals the first wrong step, and locks the routine that far" {
   tab = open_tab("/?scarf=2")
   mark(tab, "", "RAKW")

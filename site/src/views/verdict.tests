@@ -48,6 +48,19 @@ test "a reliable repair can be made perfect, and the best result is kept" {
   expect shown(tab, "[data-standing=perfect]") == "2"
 }
 
+test "after a perfect repair, the knitters knit the scarf by themselves" {
+  tab = open_repair(5)
+  add_waits(tab, "B3<A5 B4<A7 A4<B1")
+  expect shown(tab, ".tally") == "3 of 495 orders can still happen."
+  tab.click("Check every order")
+  expect shown(tab, ".verdict h4") == "A perfect repair!"
+  wait(2s)
+  expect order_in(tab, "#trial") == "Order: Alba 1–4, Basil 1–4, Alba 5–8"
+  expect shown(tab, ".counter text, .hanging-scarf .patch") == "14 A12 B13 A14"
+  expect tab.count(css("[data-mood=pleased]")) == 2
+  expect tab.attribute("Scarf 5", "data-tip") == "The Sandwich: mended perfectly"
+}
+
 test "on a phone, the largest scarf fits, and each result is scrolled into view" {
   set_time_limit(120s)
   tab = open_repair(8)
@@ -217,4 +230,12 @@ test "after the last scarf, the basket starts again" {
   tab = mend(9999, "A7<B1")
   tab.click("Next scarf")
   expect tab.address() == "/?scarf=9"
+}
+
+test "when the basket starts again, both links pass over a scarf that's mended" {
+  mend(9, "A5<B1").close()
+  tab = mend(9999, "A7<B1")
+  expect shown(tab, ".verdict h4") == "The scarf is reliable!"
+  tab.click(each("Next scarf", "Another from the basket"))
+  expect tab.address() == "/?scarf=10"
 }
