@@ -2,7 +2,7 @@
 """Measures the page with the browser's font made larger."""
 
 from lib.chromium import run_tests
-from lib.player import BOTH_TRIALS, FIND_ROUTINES, marks
+from lib.player import BOTH_TRIALS, FIND_ROUTINES, add_waits, marks
 
 SCROLLS_SIDEWAYS = "() => document.documentElement.scrollWidth > document.documentElement.clientWidth"
 
@@ -60,15 +60,6 @@ MISFITS = """font => {
 
   return faults
 }"""
-
-
-def add_waits(tab, waits):
-    """Adds waiting points such as "B4<A5", where Basil's fourth step comes before Alba's fifth."""
-    for wait in waits.split():
-        for initial, number in reversed(wait.split("<")):
-            name = {"A": "alba", "B": "basil"}[initial]
-            tab.run("it => document.querySelector(it).click()", f".steps.by-{name} button:nth-of-type({number})")
-            tab.settle()
 
 
 def the_longest_scarf_fits_a_phone_with_a_font_of_24(tab):

@@ -1,5 +1,7 @@
 import test_tabs { css, open_tab }
-import ./views/player { add_waits, open_repair, order_in, play, scarf_in, shown }
+import ./views/player {
+  add_waits, open_repair, order_in, play, save_text, saved_text, scarf_in, shown,
+}
 
 with test_tabs
 
@@ -95,8 +97,8 @@ test "saved progress that doesn't fit its puzzle is set aside" {
   )
   tab = open_repair(1)
   add_waits(tab, "A4<B1")
-  saved = tab.stored(:local, "two-knitters") else panic("nothing was saved")
-  tab.store(:local, "two-knitters", saved.replace(sound, damaged))
+  saved = saved_text(tab) else panic("nothing was saved")
+  save_text(tab, saved.replace(sound, damaged))
   tab.reload()
   expect shown(tab, ".theory-status") == "8 steps still to mark."
 }

@@ -1,16 +1,16 @@
 import json { Sample }
 import random
 import test_tabs { BrowserTab, css, open_tab }
-import ../views/player { add_waits, open_repair, play, scarf_in, shown }
+import ../views/player {
+  mend, play, save_text, saved_text, scarf_in, shown, storage_key, try_repair,
+}
 
 with test_tabs
 
 // Wins scarf 1's rosette elsewhere, and saves that without the tab hearing of it.
 fn win_unheard(tab: BrowserTab) {
-  other = open_repair(1, browser: "other")
-  add_waits(other, "A4<B1")
-  other.click("Check every order")
-  tab.store(:local, "two-knitters", other.stored(:local, "two-knitters"), is_heard: false)
+  other = mend(1, "A4<B1", browser: "other")
+  save_text(tab, saved_text(other), is_heard: false)
 }
 
 test "a tab that hasn't heard of a better result doesn't save over it" {
@@ -32,25 +32,23 @@ test "two tabs on different scarves keep each other's progress" {
 }
 
 test "one scarf's unreadable progress doesn't take another's rosette with it" {
-  tab = open_repair(1)
-  add_waits(tab, "A4<B1")
-  for label in ["Check every order", "Scarf 2", "Peek at Alba"] { tab.click(label) }
-  text = tab.stored(:local, "two-knitters") else panic("nothing was saved")
+  tab = mend(1, "A4<B1")
+  for label in ["Scarf 2", "Peek at Alba"] { tab.click(label) }
+  text = saved_text(tab) else panic("nothing was saved")
   damaged = text.replace(`"peeks":1,`, `"peeks":-1,`)
-  tab.store(:local, "two-knitters", damaged)
+  save_text(tab, damaged)
   tab.reload()
   expect shown(tab, ".theory-status") == "8 steps still to mark."
   tab.click("Peek at Alba")
   tab.reload()
   expect shown(tab, "[data-standing=perfect]") == "1"
-  expect tab.stored(:local, "two-knitters.replaced") == damaged
+  expect tab.stored(:local, "{storage_key}.replaced") == damaged
 }
 
 test "progress that was saved before there were hints opens intact, with none counted" {
   tab = open_tab("/")
-  tab.store(
-    :local,
-    "two-knitters",
+  save_text(
+    tab,
     `{"puzzles":[[1,{"trials":[["alba","alba","alba","alba","basil","basil","basil","basil"]],`
       + `"theory":{"alba":["look","knit",null,null],"basil":[null,null,null,"write"]},`
       + `"revealed":{"alba":1,"basil":0},"peeks":1,"waits":[],"standing":"unsolved"}]]}`,
@@ -73,7 +71,7 @@ test "an entry that's null or repeated doesn't hide those after it" {
   first = each(json.Tree.null, deduced_entry(2))
   tab = open_tab("/")
   entries = [first, deduced_entry(2), deduced_entry(3)]
-  tab.store(:local, "two-knitters", json.fill(`{"puzzles": ?}`, entries))
+  save_text(tab, json.fill(`{"puzzles": ?}`, entries))
   expect shown(tab, "[data-standing=deduced]") == "2 3"
 }
 
@@ -91,7 +89,7 @@ test "whatever is saved for one scarf, the others keep their progress" (
   }
 
   tab = open_tab("/?scarf=4")
-  tab.store(:local, "two-knitters", json.fill(`{"puzzles": ?}`, entries))
+  save_text(tab, json.fill(`{"puzzles": ?}`, entries))
   tab.click("Peek at Alba")
   tab.reload()
   expect shown(tab, ".chosen") == "Read"
@@ -110,8 +108,7 @@ test "a scarf can be played to the end when nothing can be saved" {
   }
 
   tab.click("Check my theory")
-  add_waits(tab, "A4<B1")
-  tab.click("Check every order")
+  try_repair(tab, "A4<B1")
   expect shown(tab, "[data-standing=perfect]") == "1"
 }
 
@@ -135,7 +132,7 @@ test "whatever is saved, a verdict's link agrees with the buttons at the top" {
     var drawn = Saved {}
     for index, blank in blanks { drawn.puzzles[index + 1] = random_progress(blank, edit dice) }
     drawn.puzzles[open] = repaired
-    tab.store(:local, "two-knitters", json.encode(drawn))
+    save_text(tab, json.encode(drawn))
     if round == 0 { tab.click("Check every order") }
 
     var href = tab.attribute("Another from the basket", "href")

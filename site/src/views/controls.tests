@@ -1,6 +1,8 @@
 import random
 import test_tabs { BrowserTab, css, open_tab }
-import ./player { add_waits, open_repair, order_in, play, scarf_in, shown }
+import ./player {
+  add_waits, counter_and_scarf, open_repair, order_in, play, saved_text, scarf_in, shown,
+}
 
 with test_tabs
 
@@ -48,12 +50,12 @@ test "finishing takes all of one knitter's steps, and the trial ends when both h
   tab.click("Finish Alba")
   expect order_in(tab, "#trial") == "Order: Alba 1–4"
   expect shown(tab, ".mover small") == "finished 4 steps left"
-  expect tab.count(css(".counter text, .hanging-scarf .patch, .entry")) == 0
+  expect counter_and_scarf(tab) == "" and tab.count(css(".entry")) == 0
   expect tab.is_disabled("Finish Alba") and not tab.is_disabled("Finish Basil")
   tab.press("shift+a")
   expect order_in(tab, "#trial") == "Order: Alba 1–4"
   tab.click("Finish Basil")
-  expect shown(tab, ".counter text, .hanging-scarf .patch") == "5 A4 B5"
+  expect counter_and_scarf(tab) == "5 A4 B5"
   expect scarf_in(tab, ".observed") == "A4 B5 5" and tab.count(css(".entry")) == 1
 }
 
@@ -75,7 +77,7 @@ test "an order is the same trial whichever buttons played it" {
   expect scarf_in(tab, ".observed") == "A4 B4 4"
   tab.click("New trial")
   play(tab, "AAABBBBA")
-  expect shown(tab, ".counter text, .hanging-scarf .patch") == "4 A4 B4"
+  expect counter_and_scarf(tab) == "4 A4 B4"
   expect tab.count(css(".entry")) == 1
 }
 
@@ -125,19 +127,19 @@ test "a trial from the notebook can be undone partway, and finished as a new one
   expect tab.count(css(".entry")) == 2
   tab.click("Finish Alba")
   expect order_in(tab, "#trial") == "Order: Alba 1–3, Basil 1–4, Alba 4"
-  expect shown(tab, ".counter text, .hanging-scarf .patch") == "4 A4 B4"
+  expect counter_and_scarf(tab) == "4 A4 B4"
   expect shown(tab, "[aria-current=true] > .icon") == "3" and shown(tab, ".total b") == "2 pairs"
 }
 
 test "a knitter can be finished during the repair, in full view, and nothing is recorded" {
   tab = open_repair(2)
-  saved = tab.stored(:local, "two-knitters")
+  saved = saved_text(tab)
   tab.click("Finish Basil")
-  expect shown(tab, ".counter text, .hanging-scarf .patch") == "6 B6"
+  expect counter_and_scarf(tab) == "6 B6"
   tab.click("Finish Alba")
-  expect shown(tab, ".counter text, .hanging-scarf .patch") == "7 B6 A7"
+  expect counter_and_scarf(tab) == "7 B6 A7"
   expect shown(tab, ".report") == "This one matches the pattern."
-  expect tab.stored(:local, "two-knitters") == saved
+  expect saved_text(tab) == saved
 }
 
 // In the repair, Alba can be held at two of her steps, and Basil at one.
@@ -173,7 +175,7 @@ test "in random play, a finish comes to the same as moving that knitter for as l
     expect shown(quick, "#trial .bead") == shown(slow, "#trial .bead")
   }
 
-  expect quick.stored(:local, "two-knitters") == slow.stored(:local, "two-knitters")
+  expect saved_text(quick) == saved_text(slow)
   expect is_repair or quick.count(css(".entry")) > 5
 }
 

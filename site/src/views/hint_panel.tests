@@ -1,6 +1,7 @@
 import test_tabs { BrowserTab, css, open_tab }
 import ./player {
-  add_waits, mark, open_repair, open_with_both_trials, order_in, play, scarf_in, shown,
+  hanging_scarf, mark, open_repair, open_with_both_trials, order_in, play, save_text, saved_text,
+  scarf_in, shown, try_repair,
 }
 
 with test_tabs
@@ -102,8 +103,7 @@ test "a wrong mark is ruled out only once a trial shows it, and a right theory s
   expect ask_for_hint(tab) == "No trial can tell you any more."
   expect tab.is_disabled("Mend the scarf")
   tab.click("Check my theory")
-  add_waits(tab, "A4<B1")
-  tab.click("Check every order")
+  try_repair(tab, "A4<B1")
   expect shown(tab, ".finding").ends_with("It took you 4 trials, 0 peeks and 4 hints.")
 }
 
@@ -132,7 +132,7 @@ test "a hint outlasts a trial in progress, which running it replaces" {
   play(tab, "BAB")
   tab.click("Run it")
   expect order_in(tab, "#trial") == "Order: Alba 1–4, Basil 1–4"
-  expect shown(tab, ".hanging-scarf .patch") == "A4 B5" and tab.count(css(".entry")) == 1
+  expect hanging_scarf(tab) == "A4 B5" and tab.count(css(".entry")) == 1
 }
 
 test "a hint outlasts one knitter's finish, and goes with the other's" {
@@ -191,7 +191,7 @@ test "two tabs add up their hints, and one's trial ends the other's hint" {
 test "a tab that hasn't heard of another's trial doesn't suggest it again" {
   (tab, other) = (open_tab("/"), open_tab("/", browser: "other"))
   for label in ["Hint", "Run it"] { other.click(label) }
-  tab.store(:local, "two-knitters", other.stored(:local, "two-knitters"), is_heard: false)
+  save_text(tab, saved_text(other), is_heard: false)
   expect ask_for_hint(tab) == "Try a trial in which nobody interrupts: Basil 1–4, Alba 1–4."
   expect taken(tab) == "2 hints taken"
 }

@@ -1,6 +1,6 @@
 import test_tabs { css, open_tab }
 import ../rules/pattern_book { puzzle_numbered }
-import ./player { add_wait, open_repair, order_in, play, scarf_in, shown }
+import ./player { add_wait, hanging_scarf, open_repair, order_in, play, scarf_in, shown }
 
 with test_tabs
 
@@ -15,7 +15,7 @@ test "the notebook lists each order once, newest first, and outlasts a reload" {
   expect scarf_in(tab, ".observed") == "B4 A4 4 B4 A5 5"
   expect order_in(tab, ".entry:first-child") == "Order: Alba 1, Basil 1–4, Alba 2–4"
   tab.click("Show trial 1")
-  expect shown(tab, ".hanging-scarf .patch") == "B4 A5"
+  expect hanging_scarf(tab) == "B4 A5"
 }
 
 test "each scarf has its own notebook, and a half-played trial is left behind" {

@@ -1,21 +1,21 @@
 import test_tabs { BrowserTab, css, open_tab, wait }
 import ../rules/knitters { Step, routine }
-import ./player { add_waits, mark, open_repair, open_with_both_trials, play, shown }
+import ./player { counter_and_scarf, mark, mend, open_repair, open_with_both_trials, play, shown }
 
 with test_tabs
 
 test "the stripes and the counter stay hidden until the last step" {
   tab = open_tab("/")
   for turn in "BABABBAA".chars {
-    expect shown(tab, ".counter text, .hanging-scarf .patch") == ""
+    expect counter_and_scarf(tab) == ""
     play(tab, "{turn}")
     expect shown(tab, ".thought") == "? ?"
   }
 
-  expect shown(tab, ".counter text, .hanging-scarf .patch") == "4 B4 A4"
+  expect counter_and_scarf(tab) == "4 B4 A4"
   expect tab.attribute(css(".parlor"), "aria-label") == "Rows 4 by Basil, 4 by Alba. Count 4."
   tab.click("Undo")
-  expect shown(tab, ".counter text, .hanging-scarf .patch") == ""
+  expect counter_and_scarf(tab) == ""
 }
 
 test "the knitters' faces give nothing away before the end" {
@@ -119,11 +119,11 @@ test "on a phone, upright or sideways, Watch it plays in view" {
   expect_room_stays_in_view(tab, width, height)
 }
 
-table Offer | words: Str                        | button: Str {
-  theory    | "This theory gets trial 2 wrong." | "Watch my theory on trial 1"
-  spoiled   | "This order spoils the scarf"     | "Watch it"
-  stuck     | "They both end up waiting"        | "Watch it"
-  reliable  | "The scarf is reliable!"          | "Watch it"
+table Offer | waits: Str          | words: Str                        | button: Str {
+  theory    | ""                  | "This theory gets trial 2 wrong." | "Watch my theory on trial 1"
+  spoiled   | ""                  | "This order spoils the scarf"     | "Watch it"
+  stuck     | "A8<B5 B5<A6"       | "They both end up waiting"        | "Watch it"
+  reliable  | "A4<B1 B4<A5 A8<B5" | "The scarf is reliable!"          | "Watch it"
 }
 
 // Plays the longest scarf until there's something to watch, and a theory's toast is still up.
@@ -135,11 +135,7 @@ fn open_at(offer: Offer) -> BrowserTab {
     return tab
   }
 
-  tab = open_repair(8)
-  if offer == :stuck { add_waits(tab, "A8<B5 B5<A6") }
-  if offer == :reliable { add_waits(tab, "A4<B1 B4<A5 A8<B5") }
-  tab.click("Check every order")
-  tab
+  mend(8, offer.waits)
 }
 
 test "whatever is watched, on any shape of screen, plays in view with nothing over it" {

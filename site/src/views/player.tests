@@ -4,6 +4,9 @@ import ../rules/knitters { routine }
 import ../rules/shorthand { waits_of }
 import ../rules/waits { Wait }
 
+// Players have progress under this key, so the tests don't take it from the page's own code.
+pub const storage_key = "two-knitters"
+
 // Moves the knitters in an order such as "ABBA".
 pub fn play(tab: BrowserTab, order: Str) {
   for initial in order.bytes {
@@ -52,6 +55,26 @@ pub fn add_wait(tab: BrowserTab, wait: Wait) {
   tab.click(css(".steps.invited button:nth-of-type({wait.until + 1})"))
 }
 
+// Adds waiting points to those that are there, and checks them.
+pub fn try_repair(tab: BrowserTab, waits: Str) {
+  add_waits(tab, waits)
+  tab.click("Check every order")
+}
+
+// Opens a scarf's repair and tries these waiting points, so that their verdict is showing.
+pub fn mend(number: Int, waits: Str, browser: Str = "tab") -> BrowserTab {
+  tab = open_repair(number, browser: browser)
+  try_repair(tab, waits)
+  tab
+}
+
+pub fn saved_text(tab: BrowserTab) -> Text? { tab.stored(:local, storage_key) }
+
+// Replaces all the saved progress, as another tab would.
+pub fn save_text(tab: BrowserTab, text: Str?, is_heard: Bool = true) {
+  tab.store(:local, storage_key, text, is_heard: is_heard)
+}
+
 // The order that a timeline inside an element shows, in words.
 pub fn order_in(tab: BrowserTab, selector: Str) -> Text? {
   tab.attribute(css("{selector} .timeline"), "aria-label")
@@ -63,6 +86,14 @@ pub fn shown(tab: BrowserTab, selector: Str) -> Text { tab.texts(css(selector)).
 // The scarf inside an element, as its stripes and then its count, as in "A4 B5 5".
 pub fn scarf_in(tab: BrowserTab, selector: Str) -> Text {
   shown(tab, "{selector} .patch, {selector} .final-count b")
+}
+
+// The stripes that hang in the room, as in "A4 B5".
+pub fn hanging_scarf(tab: BrowserTab) -> Text { shown(tab, ".hanging-scarf .patch") }
+
+// The room's counter and then its stripes, as in "5 A4 B5". It's empty while they're covered.
+pub fn counter_and_scarf(tab: BrowserTab) -> Text {
+  shown(tab, ".counter text, .hanging-scarf .patch")
 }
 
 // Whether an element begins on a screen that's 700 high, once any scrolling is over.

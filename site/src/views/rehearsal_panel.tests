@@ -1,5 +1,8 @@
 import test_tabs { BrowserTab, css, open_tab, wait }
-import ./player { is_on_screen, mark, open_with_both_trials, order_in, play, scarf_in, shown }
+import ./player {
+  counter_and_scarf, hanging_scarf, is_on_screen, mark, open_with_both_trials, order_in, play,
+  saved_text, scarf_in, shown,
+}
 
 with test_tabs
 
@@ -22,7 +25,7 @@ fn is_watching(tab: BrowserTab) -> Bool { tab.count(css("#rehearsal")) == 1 }
 
 test "a theory is watched step by step beside the real trial, and nothing is recorded" {
   tab = open_with_wrong_theory()
-  saved = tab.stored(:local, "two-knitters")
+  saved = saved_text(tab)
   tab.click("Watch my theory on trial 3")
   expect shown(tab, "#rehearsal h3") == "Your theory, playing trial 3"
   expect shown(tab, ".counter text, .thought text") == "3 0 next: Read 0 next: Read"
@@ -32,19 +35,19 @@ test "a theory is watched step by step beside the real trial, and nothing is rec
   expect shown(tab, ".counter text, .thought text") == "4 4 next: Knit 0 next: Read"
   expect shown(tab, ".narration")
     == "Alba's step 3: Write. Alba has 4 in mind, Basil has 0, and the counter says 4."
-  expect shown(tab, ".hanging-scarf .patch, .conclusion b, .ringed") == ""
+  expect hanging_scarf(tab) == "" and shown(tab, ".conclusion b, .ringed") == ""
 
   wait(2400ms)
-  expect shown(tab, ".hanging-scarf .patch") == "B5"
+  expect hanging_scarf(tab) == "B5"
 
   wait(10s)
-  expect shown(tab, ".counter text, .hanging-scarf .patch") == "5 B5 A4"
+  expect counter_and_scarf(tab) == "5 B5 A4"
   expect scarf_in(tab, ".supposed") == "B5 A4 5"
   expect shown(tab, ".conclusion")
     == "Stripe 1 differs. Your theory gives Basil's row 5, but it was really Alba's row 4."
   expect shown(tab, ".ringed") == "A4 B5"
   expect scarf_in(tab, ".observed") == "A4 B4 4 B4 A5 5 A4 B5 5"
-  expect tab.stored(:local, "two-knitters") == saved
+  expect saved_text(tab) == saved
 }
 
 test "the end points out the first difference of any kind" {
@@ -116,7 +119,7 @@ test "the player can't choose who moves, and finds the trial in progress as it w
   wait(10s)
   expect tab.is_focused("Watch my theory on trial 3") and tab.count(css(".entry")) == 3
   expect shown(tab, "#trial .bead.taken") == "1 1 2 2 3 3 4"
-  expect shown(tab, ".counter text, .hanging-scarf .patch, .thought") == "? ?"
+  expect counter_and_scarf(tab) == "" and shown(tab, ".thought") == "? ?"
 }
 
 test "while the help is open the keys don't reach it, and Escape closes the help first" {

@@ -1,23 +1,22 @@
 import test_tabs { BrowserTab, css, wait }
-import ./player { add_waits, is_on_screen, open_repair, order_in, scarf_in, shown }
+import ./player {
+  add_waits, counter_and_scarf, hanging_scarf, is_on_screen, mend, open_repair, order_in, scarf_in,
+  shown, try_repair,
+}
 
 with test_tabs
 
 test "a repair that's too loose is shown an order that spoils the scarf" {
-  tab = open_repair(2)
-  add_waits(tab, "B3<A1")
-  tab.click("Check every order")
+  tab = mend(2, "B3<A1")
   expect shown(tab, ".verdict h4") == "This order spoils the scarf"
   expect shown(tab, ".finding") == "The rows are out of order."
   expect shown(tab, ".example") == "The order is Basil 1–3, Alba 1–4, Basil 4."
   expect scarf_in(tab, ".verdict") == "A7 B6 7"
-  expect shown(tab, ".hanging-scarf .patch") == "A7 B6"
+  expect hanging_scarf(tab) == "A7 B6"
 }
 
 test "a repair that's too tight is shown an order that leaves both waiting" {
-  tab = open_repair(2)
-  add_waits(tab, "B3<A1 A2<B3")
-  tab.click("Check every order")
+  tab = mend(2, "B3<A1 A2<B3")
   expect shown(tab, ".finding").starts_with("Alba waits at her step 1, and Basil at his step 3.")
   expect shown(tab, ".example") == "The order is Basil 1–2."
   expect shown(tab, ".intention") == "waiting waiting"
@@ -28,21 +27,17 @@ test "a repair that's too tight is shown an order that leaves both waiting" {
 }
 
 test "a reliable repair can be made perfect, and the best result is kept" {
-  tab = open_repair(2)
-  add_waits(tab, "B4<A1")
-  tab.click("Check every order")
+  tab = mend(2, "B4<A1")
   expect shown(tab, ".verdict h4") == "The scarf is reliable!"
   expect shown(tab, ".example") == "The order is Basil 1–3, Alba 1–2, Basil 4, Alba 3–4."
   expect shown(tab, "[data-standing=reliable]") == "2"
 
-  add_waits(tab, "B3<A1 B4<A3")
-  tab.click("Check every order")
+  try_repair(tab, "B3<A1 B4<A3")
   expect shown(tab, ".finding").ends_with("It took you 0 trials, 8 peeks and 0 hints.")
   wait(2s)
   expect shown(tab, ".report") == "This one matches the pattern."
 
-  add_waits(tab, "B4<A1")
-  tab.click("Check every order")
+  try_repair(tab, "B4<A1")
   tab.click("Next scarf")
   expect shown(tab, "h2") == "3. On a Roll"
   expect shown(tab, "[data-standing=perfect]") == "2"
@@ -56,7 +51,7 @@ test "after a perfect repair, the knitters knit the scarf by themselves" {
   expect shown(tab, ".verdict h4") == "A perfect repair!"
   wait(2s)
   expect order_in(tab, "#trial") == "Order: Alba 1–4, Basil 1–4, Alba 5–8"
-  expect shown(tab, ".counter text, .hanging-scarf .patch") == "14 A12 B13 A14"
+  expect counter_and_scarf(tab) == "14 A12 B13 A14"
   expect tab.count(css("[data-mood=pleased]")) == 2
   expect tab.attribute("Scarf 5", "data-tip") == "The Sandwich: mended perfectly"
 }
@@ -70,8 +65,7 @@ test "on a phone, the largest scarf fits, and each result is scrolled into view"
   expect is_on_screen(tab, ".verdict h4")
   tab.click("Watch it")
   expect is_on_screen(tab, ".parlor")
-  add_waits(tab, "A4<B1 B4<A5 A8<B5")
-  tab.click("Check every order")
+  try_repair(tab, "A4<B1 B4<A5 A8<B5")
   tab.click("On to the basket")
   expect is_on_screen(tab, "h2")
   expect not tab.overflows_horizontally(css("html"))
@@ -99,9 +93,7 @@ test "watching an order stops when the player takes over" {
 
 // Basil 1–3, Alba 1 is how the forbidden order starts, and it takes Alba past her waiting point.
 fn watch_forbidden_order() -> BrowserTab {
-  tab = open_repair(2)
-  add_waits(tab, "B4<A1")
-  tab.click("Check every order")
+  tab = mend(2, "B4<A1")
   tab.click("Watch it")
   wait(3300ms)
   expect order_in(tab, "#trial") == "Order: Basil 1–3, Alba 1"
@@ -158,9 +150,7 @@ test "no way of playing goes wrong after a repair has passed" (
   controls: Controls,
 ) {
   set_time_limit(120s)
-  tab = open_repair(2)
-  add_waits(tab, "B4<A1")
-  tab.click("Check every order")
+  tab = mend(2, "B4<A1")
   tab.click("Watch it")
   wait(800ms * watched + 100ms)
 
@@ -191,14 +181,6 @@ test "a verdict isn't carried to another scarf" {
   expect tab.count(css(".verdict")) == 1
   tab.click("Scarf 1")
   expect tab.count(css(".verdict")) == 0
-}
-
-// Mends a scarf, and gives the tab with its verdict showing.
-fn mend(scarf: Int, waits: Str) -> BrowserTab {
-  tab = open_repair(scarf)
-  add_waits(tab, waits)
-  tab.click("Check every order")
-  tab
 }
 
 test "On to the basket passes over a basket scarf that's mended" {

@@ -1,5 +1,5 @@
 import test_tabs { css, open_tab }
-import ./player { add_waits, open_repair, order_in, play, shown }
+import ./player { add_waits, hanging_scarf, open_repair, order_in, play, shown }
 
 with test_tabs
 
@@ -20,7 +20,7 @@ test "a knitter waits at a waiting point, and the whole room can be watched" {
   expect shown(tab, ".counter text, .thought text") == "5 … waiting 6 next: Write"
   play(tab, "BAAB")
   expect shown(tab, ".counter text, .thought text") == "6 7 next: Knit 6 done"
-  expect shown(tab, ".hanging-scarf .patch") == "B6"
+  expect hanging_scarf(tab) == "B6"
 }
 
 test "finishing stops at a waiting point, and goes on once the knitter is free" {
