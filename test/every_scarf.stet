@@ -3,7 +3,7 @@
 import codec
 import parallel
 import sha256
-import ../site/src/rules/knitters { Step }
+import ../site/src/rules/knitters { initials }
 import ../site/src/rules/pattern_book { last_number, puzzle_numbered }
 
 // This was taken from the first version of the page. If it no longer matches, put the generator
@@ -25,5 +25,3 @@ fn line_for(number: Int) -> Text {
   pattern = puzzle.pattern.map(knitter => knitter.initial).join("")
   "{puzzle.setup.start} {initials(routines.alba)} {initials(routines.basil)} {pattern}\n"
 }
-
-fn initials(steps: [Step]) -> Text { steps.map(step => step.title.first_bytes(1)).join("") }

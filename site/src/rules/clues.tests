@@ -1,6 +1,8 @@
+import ./drawn_games { Draw, workbook_of }
+import ./knitters { initials }
 import ./pattern_book { puzzle_numbered }
 import ./shorthand { order_of }
-import ./slow_model { Draw, Game, initials }
+import ./slow_model { Game }
 import ./workbook { Workbook }
 
 fn total(scarf: Int, trials: Str) -> Int? {
@@ -22,7 +24,7 @@ test total {
 }
 
 fn agrees_with_model(game: Game) -> Bool {
-  pairs = game.workbook().clues().fitting_pairs() else return false
+  pairs = workbook_of(game).clues().fitting_pairs() else return false
   expected = game.fitting() else return false
   pairs.map(pair => "{initials(pair.alba)} {initials(pair.basil)}").sorted()
     == expected.map(pair => pair.join(" ")).sorted()

@@ -1,7 +1,7 @@
-import ./knitters { Step, routine }
+import ./drawn_games { Draw, workbook_of }
+import ./knitters { Step, initials, routine }
 import ./pattern_book { puzzle_numbered }
 import ./shorthand { order_of }
-import ./slow_model { Draw, initials }
 import ./workbook { Workbook }
 
 fn spelled(order: [Knitter]) -> Text { order.map(turn => turn.initial).join("") }
@@ -68,7 +68,7 @@ test "each hint is the model's, until no trial can tell more" (
 ) {
   set_time_limit(120s)
   var game = draw.game()
-  var book = game.workbook()
+  var book = workbook_of(game)
   truth = Pair { alba: draw.alba, basil: draw.basil }
   for (knitter, index, step) in marks {
     book.guess(knitter, Int(index) % book.length(knitter), step)

@@ -37,10 +37,14 @@ pub const max_steps = 8
 pub type Routine = List<Step> where it.size <= max_steps
 
 // Reads a routine from its steps' initials, as in "RAKW".
-pub fn routine(initials: Str) -> Routine {
-  initials.bytes.map(initial => {
+pub fn routine(text: Str) -> Routine {
+  text.bytes.map(initial => {
     Step.all.first_where(step => step.title[0] == initial) else panic("no step has that initial")
   })
 }
 
+// Writes steps as `routine` reads them.
+pub fn initials(steps: [Step]) -> Text { steps.map(step => step.title.first_bytes(1)).join("") }
+
 expect routine("RAWK") == [:look, :add, :write, :knit]
+expect initials([:look, :add, :write, :knit]) == "RAWK"

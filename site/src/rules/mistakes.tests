@@ -1,4 +1,5 @@
-import ./shorthand { order_of, setup_of }
+import ./shorthand { order_of }
+import ./trials { setup_of }
 
 // The wanted scarf is Alba's row 4 and then Basil's row 5.
 fn mistakes_after(order: Str) -> Text {

@@ -1,9 +1,9 @@
 // The puzzles, by number. The first few are written by hand, and the rest come from their numbers.
 import random
-import ./knitters { Knitter, Pair, Step, routine }
+import ./knitters { Knitter, Step, routine }
 import ./orders { interleavings }
 import ./puzzles { Puzzle, goes_wrong, has_perfect_repair }
-import ./trials { Count, Setup, turns_of }
+import ./trials { setup_of, turns_of }
 
 pub const last_number = 9999
 
@@ -13,49 +13,49 @@ const handmade: List<Puzzle> = [
   Puzzle {
     title: "Casting On",
     story: "One row each, and four steps to do it in. What could possibly go wrong?",
-    setup: setup(3, "RAKW", "RAKW"),
+    setup: setup_of(3, "RAKW", "RAKW"),
     pattern: [:alba, :basil],
   },
   Puzzle {
     title: "Counting Chickens",
     story: "Somebody is claiming a row a little before it exists.",
-    setup: setup(5, "RAKW", "RAWK"),
+    setup: setup_of(5, "RAKW", "RAWK"),
     pattern: [:basil, :alba],
   },
   Puzzle {
     title: "On a Roll",
     story: "Alba has two rows to knit, and hates to stop for the counter.",
-    setup: setup(0, "RAKAWK", "RAKW"),
+    setup: setup_of(0, "RAKAWK", "RAKW"),
     pattern: [:alba, :alba, :basil],
   },
   Puzzle {
     title: "Just to Be Sure",
     story: "Each of them does one thing twice, to be on the safe side. It isn't the safe side.",
-    setup: setup(8, "RAWKW", "RAWRK"),
+    setup: setup_of(8, "RAWKW", "RAWRK"),
     pattern: [:alba, :basil],
   },
   Puzzle {
     title: "The Sandwich",
     story: "Basil's row goes between two of Alba's, so this time both will have to be patient.",
-    setup: setup(11, "RAKWRAKW", "RAWK"),
+    setup: setup_of(11, "RAKWRAKW", "RAWK"),
     pattern: [:alba, :basil, :alba],
   },
   Puzzle {
     title: "Idle Hands",
     story: "One of them fiddles with the counter, and swears that it changes nothing.",
-    setup: setup(16, "RWAKW", "RAWKAWK"),
+    setup: setup_of(16, "RWAKW", "RAWKAWK"),
     pattern: [:basil, :basil, :alba],
   },
   Puzzle {
     title: "The Last Word",
     story: "Alba doubts her own memory, and still likes to have the last word.",
-    setup: setup(20, "RAWRKW", "RAWKRAWK"),
+    setup: setup_of(20, "RAWRKW", "RAWKRAWK"),
     pattern: [:basil, :alba, :basil],
   },
   Puzzle {
     title: "The County Show",
     story: "Four rows, turn and turn about, and the judges will count every one.",
-    setup: setup(28, "RAWKRAKW", "RAKWRAWK"),
+    setup: setup_of(28, "RAWKRAKW", "RAKWRAWK"),
     pattern: [:alba, :basil, :alba, :basil],
   },
 ]
@@ -72,10 +72,6 @@ const habits: List<Text> = [
 // Every way to give each knitter one row or two.
 const patterns: List<List<Knitter>> =
   interleavings(1, 1) + interleavings(1, 2) + interleavings(2, 1) + interleavings(2, 2)
-
-fn setup(start: Count, alba: Str, basil: Str) -> Setup {
-  Setup { start, routines: Pair { alba: routine(alba), basil: routine(basil) } }
-}
 
 // Where a verdict's link leads.
 pub fn next_to_mend(current: PuzzleNumber, mended: Set<Int>) -> Int {
@@ -142,7 +138,7 @@ fn random_puzzle(pattern: [Knitter], edit dice: random.Rng) -> Puzzle {
   Puzzle {
     title: "From the Basket",
     story: "The knitters have picked up new habits, and neither will own up to them.",
-    setup: setup(dice.below(40), alba, basil),
+    setup: setup_of(dice.below(40), alba, basil),
     pattern,
   }
 }

@@ -7,7 +7,7 @@ expect written(puzzle_numbered(5).wanted()) == "A12 B13 A14 = 14"
 expect puzzle_numbered(5).proposed_repair() == waits_of("B3<A5 B4<A7 A4<B1")
 
 test "every habit knits and counts correctly when it's left alone" {
-  outcome = setup(3, habits[each(0..habits.size)], "").outcome(order_of("AAAAAAAA"))
+  outcome = setup_of(3, habits[each(0..habits.size)], "").outcome(order_of("AAAAAAAA"))
   expect written(outcome) is "A4 = 4" | "A4 A5 = 5"
 }
 
@@ -35,7 +35,7 @@ test "in a handmade puzzle, some trial shows up any one wrong step" {
 }
 
 test "a scarf that can't go wrong isn't fair, though it needs no waiting at all" {
-  puzzle = Puzzle { ..handmade[0], setup: setup(3, "RAKW", "R"), pattern: [:alba] }
+  puzzle = Puzzle { ..handmade[0], setup: setup_of(3, "RAKW", "R"), pattern: [:alba] }
   expect judge(puzzle.setup, puzzle.wanted(), []) == :perfect
   expect not puzzle.is_fair()
 }
@@ -63,7 +63,7 @@ test "a number gives the puzzle that it always has, which goes wrong as it stand
     (9999, 13, "RAKWAWK", "RAKAWRK", "AABB"),
   )
   puzzle = puzzle_numbered(number)
-  expect puzzle.setup == setup(start, alba, basil) and puzzle.pattern == order_of(pattern)
+  expect puzzle.setup == setup_of(start, alba, basil) and puzzle.pattern == order_of(pattern)
   expect judge(puzzle.setup, puzzle.wanted(), []) is :spoiled(_)
 }
 

@@ -1,5 +1,6 @@
 import ./knitters { Knitter }
-import ./shorthand { order_of, setup_of, waits_of }
+import ./shorthand { order_of, waits_of }
+import ./trials { setup_of }
 
 // Alba writes before she knits, and her row is wanted first.
 fn verdict_on(waits: Str) -> Verdict {

@@ -1,11 +1,7 @@
-// Short ways for tests to write setups, orders, waiting points and outcomes.
-import ./knitters { Knitter, Pair, routine }
-import ./trials { Order, Outcome, Setup }
+// Short ways for tests to write orders, waiting points and outcomes.
+import ./knitters { Knitter }
+import ./trials { Order, Outcome }
 import ./waits { Wait }
-
-pub fn setup_of(start: u8, alba: Str, basil: Str) -> Setup {
-  Setup { start, routines: Pair { alba: routine(alba), basil: routine(basil) } }
-}
 
 // Reads an order such as "ABBA".
 pub fn order_of(initials: Str) -> Order {

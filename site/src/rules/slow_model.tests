@@ -1,9 +1,5 @@
 // A slow model of what fits and of the hints, written from their rules. It works on text such as
 // "RAKW" and "ABBA", tries every pair of routines, and shares no code with the real thing.
-import ./knitters { Knitter, Step }
-import ./puzzles { Puzzle }
-import ./shorthand { order_of, setup_of }
-import ./workbook { Workbook }
 
 pub data Game { start: u8, truth: [Text; 2], revealed: [Size; 2], notebook: List<Text> }
 
@@ -13,12 +9,12 @@ fn words(letters: Str, length: Int) -> List<Text> {
   words(letters, length - 1).flat_map(word => letters.bytes.map(last => "{word}{Char(last)}"))
 }
 
-fn Game.orders(self) -> List<Text> {
+pub fn Game.orders(self) -> List<Text> {
   words("AB", @truth[0].size + @truth[1].size)
     .filter(order => { order.bytes.count(turn => turn == 'A') == @truth[0].size })
 }
 
-fn Game.uninterrupted(self) -> [Text; 2] {
+pub fn Game.uninterrupted(self) -> [Text; 2] {
   (albas, basils) = ("A".repeat(@truth[0].size), "B".repeat(@truth[1].size))
   [albas + basils, basils + albas]
 }
@@ -83,41 +79,4 @@ pub fn Game.hint(self, marks: [Text; 2]) -> Text {
   }
 
   "nothing more"
-}
-
-// What follows makes games for the tests, and opens the same game as a real Workbook.
-
-pub type Short = List<Step> where 1 <= it.size <= 4
-pub type Few = List<u8> where it.size <= 3
-pub type Low = u8 where it <= 3
-
-// Any steps will do for the truth, however odd. A low start is easily taken for a number in mind.
-pub data Draw { start: Low, alba: Short, basil: Short, peeks: (Low, Low), trials: Few }
-
-pub fn initials(steps: [Step]) -> Text { steps.map(step => step.title.first_bytes(1)).join("") }
-
-// A game that has both uninterrupted trials, and perhaps a few more.
-pub fn Draw.game(self) -> Game {
-  var game = Game {
-    start: @start,
-    truth: [initials(@alba), initials(@basil)],
-    revealed: [Int(@peeks.0) % (@alba.size + 1), Int(@peeks.1) % (@basil.size + 1)],
-    notebook: [],
-  }
-
-  orders = game.orders()
-  for order in game.uninterrupted() { game.notebook.push(order) }
-  for pick in @trials { game.notebook.push(orders[Int(pick) % orders.size]) }
-  game
-}
-
-pub fn Game.workbook(self) -> Workbook {
-  setup = setup_of(@start, @truth[0], @truth[1])
-  var book = Workbook(Puzzle { title: "", story: "", setup, pattern: [] }, none)
-  for order in @notebook { book.record(order_of(order)) }
-  for who, knitter in Knitter.all {
-    for _ in 0..@revealed[who] { book.peek(knitter) }
-  }
-
-  book
 }

@@ -1,4 +1,5 @@
-import ./shorthand { order_of, setup_of }
+import ./shorthand { order_of }
+import ./trials { setup_of }
 
 test "a theory describes a setup only when it has no blanks" {
   truth = setup_of(3, "RK", "W")

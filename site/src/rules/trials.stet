@@ -1,5 +1,5 @@
 // What happens when the knitters take their steps in a given order.
-import ./knitters { Knitter, Pair, Routine, Step }
+import ./knitters { Knitter, Pair, Routine, Step, routine }
 
 pub type Count = Int where it >= 0
 
@@ -14,6 +14,11 @@ pub fn turns_of(knitter: Knitter, order: [Knitter]) -> Size {
 
 // All that a trial depends on, apart from its order.
 pub data Setup { start: Count, routines: Pair<Routine> }
+
+// Reads each routine from its initials, as in "RAKW".
+pub fn setup_of(start: Count, alba: Str, basil: Str) -> Setup {
+  Setup { start, routines: Pair { alba: routine(alba), basil: routine(basil) } }
+}
 
 pub data Move { knitter: Knitter, step: Step }
 pub data Stripe { knitter: Knitter, row: Count }

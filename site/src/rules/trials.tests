@@ -1,4 +1,4 @@
-import ./shorthand { order_of, setup_of, written }
+import ./shorthand { order_of, written }
 
 test "knitters who take turns count every row" {
   setup = setup_of(3, "RAKW", "RAKAKW")

@@ -1,4 +1,5 @@
-import ./shorthand { order_of, setup_of, waits_of }
+import ./shorthand { order_of, waits_of }
+import ./trials { setup_of }
 
 test "a knitter waits until the other has finished the named step, and no longer" {
   waits = waits_of("A2<B2")
