@@ -1,6 +1,7 @@
 import test_tabs { BrowserTab, css, open_tab, wait }
 import ../rules/knitters { Step, routine }
 import ./player { counter_and_scarf, mark, mend, open_repair, open_with_both_trials, play, shown }
+import ./screens { Screen, expect_in_view, use_screen }
 
 with test_tabs
 
@@ -92,14 +93,14 @@ test "two pairs of routines get the same total, hints and watched theory from th
   expect shown(twins[1], ".conclusion") == "Your theory and the real trial agree."
 }
 
-// Lets an order play to its last step, and looks at the room before and after each one.
-fn expect_room_stays_in_view(tab: BrowserTab, width: Int, height: Int) {
+// Lets an order play, and expects the room to be in view with no toast over it at every step.
+fn watch_to_the_end(tab: BrowserTab, screen: Screen) {
+  room = ".counter, .thought, .hanging-scarf"
   wait(400ms)
   loop {
-    for part in tab.bounding_boxes(css(".counter, .thought, .hanging-scarf")) {
-      expect 0.0 <= part.x and part.x + part.width <= F64(width)
-      expect 0.0 <= part.y and part.y + part.height <= F64(height)
-      if tab.count(css(".toast")) > 0 {
+    expect_in_view(tab, room, screen, after: 0s)
+    if tab.count(css(".toast")) > 0 {
+      for part in tab.bounding_boxes(css(room)) {
         expect not tab.bounding_boxes(css(".toast")).any(toast => toast.overlaps(part))
       }
     }
@@ -114,9 +115,10 @@ test "on a phone, upright or sideways, Watch it plays in view" {
   (scarf, width, height) =
     each((1, 844, 390), (1, 667, 375), (8, 844, 390), (8, 667, 375), (1, 390, 844))
   tab = open_repair(scarf)
-  tab.resize(width, height)
+  screen = Screen { width, height }
+  use_screen(tab, screen)
   for label in ["Check every order", "Watch it"] { tab.click(label) }
-  expect_room_stays_in_view(tab, width, height)
+  watch_to_the_end(tab, screen)
 }
 
 table Offer | waits: Str          | words: Str                        | button: Str {
@@ -145,8 +147,9 @@ test "whatever is watched, on any shape of screen, plays in view with nothing ov
   // The room is at its largest just under 992, where the page goes into two columns.
   (width, height) = each((320, 568), (667, 375), (991, 375), (992, 375), (1920, 375), (1280, 660))
   tab = open_at(offer)
-  tab.resize(width, height)
+  screen = Screen { width, height }
+  use_screen(tab, screen)
   expect tab.is_visible(offer.words) and tab.count(css(".toast")) == 1
   tab.click(offer.button)
-  expect_room_stays_in_view(tab, width, height)
+  watch_to_the_end(tab, screen)
 }

@@ -1,5 +1,5 @@
 // What a player does and reads, for the page tests to share.
-import test_tabs { BrowserTab, css, open_tab, wait }
+import test_tabs { BrowserTab, css, open_tab }
 import ../rules/knitters { routine }
 import ../rules/shorthand { waits_of }
 import ../rules/waits { Wait }
@@ -94,10 +94,4 @@ pub fn hanging_scarf(tab: BrowserTab) -> Text { shown(tab, ".hanging-scarf .patc
 // The room's counter and then its stripes, as in "5 A4 B5". It's empty while they're covered.
 pub fn counter_and_scarf(tab: BrowserTab) -> Text {
   shown(tab, ".counter text, .hanging-scarf .patch")
-}
-
-// Whether an element begins on a screen that's 700 high, once any scrolling is over.
-pub fn is_on_screen(tab: BrowserTab, selector: Str) -> Bool {
-  wait(1s)
-  0.0 <= tab.bounding_box(css(selector)).y < 650.0
 }

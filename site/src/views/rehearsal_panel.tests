@@ -1,8 +1,9 @@
 import test_tabs { BrowserTab, css, open_tab, wait }
 import ./player {
-  counter_and_scarf, hanging_scarf, is_on_screen, mark, open_with_both_trials, order_in, play,
-  saved_text, scarf_in, shown,
+  counter_and_scarf, hanging_scarf, mark, open_with_both_trials, order_in, play, saved_text,
+  scarf_in, shown,
 }
+import ./screens { expect_in_view, phone, use_screen }
 
 with test_tabs
 
@@ -182,15 +183,19 @@ test "it's offered only while the theory has no blanks and the routines are secr
 test "on a phone, a hint and the longest watched scarf fit, and are scrolled into view" {
   set_time_limit(120s)
   tab = open_with_both_trials(8)
-  tab.resize(360, 700)
+  use_screen(tab, phone)
   tab.click("Hint")
-  expect is_on_screen(tab, ".hint p") and not tab.overflows_horizontally(css("html"))
+  expect_in_view(tab, ".hint p", phone)
+  expect not tab.overflows_horizontally(css("html"))
   mark(tab, "KKKKKKKK", "KKKKKKKK")
   for label in ["Hint", "Go to that step"] { tab.click(label) }
-  expect is_on_screen(tab, ".hinted")
+  expect_in_view(tab, ".hinted", phone)
   tab.click("Watch my theory on trial 1")
   for _ in 0..16 { tab.press("r") }
-  expect ["#rehearsal h3", ".real", ".supposed", ".conclusion"].all(part => is_on_screen(tab, part))
+  for part in ["#rehearsal h3", ".real", ".supposed", ".conclusion"] {
+    expect_in_view(tab, part, phone)
+  }
+
   expect not tab.overflows_horizontally(css("html"))
   (room, scarf) = (tab.bounding_box(css(".parlor")), tab.bounding_box(css(".hanging-scarf")))
   expect scarf.y + scarf.height < room.y + room.height

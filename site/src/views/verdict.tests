@@ -1,8 +1,9 @@
 import test_tabs { BrowserTab, css, wait }
 import ./player {
-  add_waits, counter_and_scarf, hanging_scarf, is_on_screen, mend, open_repair, order_in, scarf_in,
-  shown, try_repair,
+  add_waits, counter_and_scarf, hanging_scarf, mend, open_repair, order_in, scarf_in, shown,
+  try_repair,
 }
+import ./screens { expect_in_view, phone, use_screen }
 
 with test_tabs
 
@@ -59,15 +60,15 @@ test "after a perfect repair, the knitters knit the scarf by themselves" {
 test "on a phone, the largest scarf fits, and each result is scrolled into view" {
   set_time_limit(120s)
   tab = open_repair(8)
-  tab.resize(360, 700)
+  use_screen(tab, phone)
   tab.click("Check every order")
   expect not tab.overflows_horizontally(css("html"))
-  expect is_on_screen(tab, ".verdict h4")
+  expect_in_view(tab, ".verdict h4", phone)
   tab.click("Watch it")
-  expect is_on_screen(tab, ".parlor")
+  expect_in_view(tab, ".parlor", phone)
   try_repair(tab, "A4<B1 B4<A5 A8<B5")
   tab.click("On to the basket")
-  expect is_on_screen(tab, "h2")
+  expect_in_view(tab, "h2", phone)
   expect not tab.overflows_horizontally(css("html"))
 }
 
