@@ -48,8 +48,8 @@ pub fn run(chosen: Action) {
     :move_basil => trial.move(:basil)
     :finish_alba => trial.finish(:alba)
     :finish_basil => trial.finish(:basil)
-    :undo => if rehearsal.is_on { rehearsal.step_back() } else { trial.undo() }
-    :redo => if rehearsal.is_on { rehearsal.step_forward() } else { trial.redo() }
+    :undo => if rehearsal.is_on { rehearsal.turns.step_back() } else { trial.undo() }
+    :redo => if rehearsal.is_on { rehearsal.turns.step_forward() } else { trial.redo() }
     :new_trial => trial.restart()
     :cancel => if rehearsal.is_on { rehearsal.leave() } else { repair.cancel_pick() }
     :help => @is_help_open = true

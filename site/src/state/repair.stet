@@ -49,7 +49,7 @@ pub fn check() {
 
   // The knitters celebrate a sound repair by knitting the scarf.
   if found is :reliable(_) | :perfect and @allowed_orders.last() is some(order) {
-    trial.replay(order, pause: 150ms)
+    trial.turns.replay(order, pace: 150ms)
   }
 
   @verdict = found

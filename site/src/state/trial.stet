@@ -3,13 +3,12 @@ import ../rules/knitters { Knitter }
 import ../rules/trials { Order, Outcome }
 import ../rules/waits { is_waiting, obeys, position_after }
 import ./game
+import ./playback { playback }
 import ./rehearsal
 
-// The turns that have been taken, followed by any that can be redone.
-pub var timeline: Order = []
-var turns_taken: Size = 0
+pub live turns = playback()
 
-pub live order: Order = @timeline[..@turns_taken]
+pub live order: Order = @turns.played
 pub live outcome = game.workbook.outcome(@order)
 pub live is_over = @outcome is not none
 pub live is_stuck = is_held(:alba) and is_held(:basil)
@@ -53,21 +52,16 @@ pub fn finish(knitter: Knitter) {
   }
 }
 
-pub fn undo() {
-  replay.stop()
-  if @turns_taken > 0 { @turns_taken -= 1 }
-}
+pub fn undo() { @turns.step_back() }
 
-// Takes the timeline's next turn.
 pub fn redo() {
-  if @turns_taken < @timeline.size { advance_to(@timeline[..@turns_taken + 1]) }
+  if @turns.is_at_end { return }
+  @turns.step_forward()
+  record_if_over()
 }
 
-// Every button that takes turns comes here. Those that were undone are kept unless these differ.
 fn advance_to(take longer: Order) {
-  replay.stop()
-  @turns_taken = longer.size
-  if not @timeline.starts_with(longer) { @timeline = longer }
+  @turns.advance_to(longer)
   record_if_over()
 }
 
@@ -89,19 +83,5 @@ pub fn restart() { show([]) }
 // Jumps to the end of an order.
 pub fn show(shown: Order) {
   rehearsal.end()
-  replay.stop()
-  @timeline = shown
-  @turns_taken = shown.size
-}
-
-// Plays an order from its start, until it ends or the player takes over.
-pub action replay(shown: Order, pause: Duration = 800ms) {
-  restart if running
-
-  @timeline = shown
-  @turns_taken = 0
-  while @turns_taken < @timeline.size {
-    await sleep(pause)
-    @turns_taken += 1
-  }
+  @turns.show(shown)
 }

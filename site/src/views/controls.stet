@@ -9,7 +9,7 @@ import ./timeline { Timeline }
 
 pub view Controls() {
   <div class="progress">
-    <Timeline order={trial.timeline} taken={trial.order.size} scale={1.15}/>
+    <Timeline order={trial.turns.timeline} taken={trial.order.size} scale={1.15}/>
   </div>
   <div class="movers">
     for knitter in Knitter.all {
@@ -25,7 +25,7 @@ pub view Controls() {
       <button class="ghost" disabled={trial.order.is_empty()} on.click={trial.undo()}>
         <Icon name={icons.undo_2}/>"Undo"
       </button>
-      <button class="ghost" disabled={trial.order == trial.timeline} on.click={trial.redo()}>
+      <button class="ghost" disabled={trial.turns.is_at_end} on.click={trial.redo()}>
         <Icon name={icons.redo_2}/>"Redo"
       </button>
       <button disabled={trial.order.is_empty()} on.click={trial.restart()}>

@@ -26,7 +26,7 @@ pub view Notebook() {
 
 view Entry(number: Int, order: Order) {
   // As a live value, this doesn't have every entry drawn again at each move.
-  live is_current = order == (rehearsal.current?.order else trial.order)
+  live is_current = order == if rehearsal.is_on { rehearsal.turns.timeline } else { trial.order }
 
   <li class="entry" aria-current={@is_current}>
     <button class="icon small" aria-label="Show trial {number}" on.click={trial.show(order)}>

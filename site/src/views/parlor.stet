@@ -13,9 +13,9 @@ const stripe_height = 36
 const stripes_that_fit = 4
 
 // While the player's theory is being watched, the room shows that in place of the trial.
-live played: Order = rehearsal.current?.played() else trial.order
-live open_room: Room? = rehearsal.current?.room() else trial.open_room
-live in_view: Outcome? = rehearsal.current?.so_far() else trial.in_view
+live played: Order = if rehearsal.is_on { rehearsal.turns.played } else { trial.order }
+live open_room: Room? = rehearsal.current?.supposed.room_after(@played) else trial.open_room
+live in_view: Outcome? = rehearsal.current?.supposed.outcome(@played) else trial.in_view
 
 pub view Parlor() {
   <svg

@@ -16,33 +16,35 @@ pub view RehearsalPanel(watched: Rehearsal) {
     <Parlor/>
     <div class="progress">
       <Timeline
-        order={watched.order}
-        taken={watched.turns_taken}
+        order={rehearsal.turns.timeline}
+        taken={rehearsal.turns.played.size}
         scale={1.15}
         supposed={copy watched.supposed.routines}
       />
     </div>
-    <Buttons watched={watched}/>
+    <Buttons/>
     <p class="narration" role="status">{narration(watched)}</p>
     <Comparison watched={watched}/>
   </section>
 }
 
 // They're marked with aria-disabled, so that they keep the focus at either end.
-view Buttons(watched: Rehearsal) {
+view Buttons() {
   <div class="buttons">
     <button
       aria-label="Step back"
-      aria-disabled={watched.turns_taken == 0}
-      on.click={rehearsal.step_back()}
+      aria-disabled={rehearsal.turns.played.is_empty()}
+      on.click={rehearsal.turns.step_back()}
     >
       <Icon name={icons.step_back}/>"Back"
     </button>
     <button
       id="play-or-pause"
-      on.click={if rehearsal.play.running { rehearsal.pause() } else { rehearsal.play() }}
+      on.click={
+        if rehearsal.turns.is_playing { rehearsal.turns.pause() } else { rehearsal.turns.play() }
+      }
     >
-      if rehearsal.play.running {
+      if rehearsal.turns.is_playing {
         <Icon name={icons.pause}/>"Pause"
       } else {
         <Icon name={icons.play}/>"Play"
@@ -50,8 +52,8 @@ view Buttons(watched: Rehearsal) {
     </button>
     <button
       aria-label="Step forward"
-      aria-disabled={watched.is_over()}
-      on.click={rehearsal.step_forward()}
+      aria-disabled={rehearsal.turns.is_at_end}
+      on.click={rehearsal.turns.step_forward()}
     >
       <Icon name={icons.step_forward}/>"Forward"
     </button>
@@ -59,15 +61,16 @@ view Buttons(watched: Rehearsal) {
 }
 
 fn narration(watched: Rehearsal) -> Text {
-  (played, room) = (watched.played(), watched.room())
+  played = rehearsal.turns.played
+  room = watched.supposed.room_after(played)
   numbers = "Alba has {room.remembered.alba} in mind, Basil has {room.remembered.basil}, and the counter says {room.counter}."
   last = watched.supposed.moves(played).last() else return "Nobody has moved yet. {numbers}"
   "{last.knitter.title}'s step {turns_of(last.knitter, played)}: {last.step.title}. {numbers}"
 }
 
 view Comparison(watched: Rehearsal) {
-  live predicted = watched.so_far()
-  live difference = if watched.is_over() {
+  live predicted = watched.supposed.outcome(rehearsal.turns.played)
+  live difference = if rehearsal.turns.is_at_end {
     first_difference(@predicted, watched.real)
   } else {
     none
@@ -82,7 +85,7 @@ view Comparison(watched: Rehearsal) {
   <p class="conclusion" role="status">
     if @difference is some(found) {
       <b class="bad">{wording(found, @predicted, watched.real)}</b>
-    } else if watched.is_over() {
+    } else if rehearsal.turns.is_at_end {
       <b class="good">"Your theory and the real trial agree."</b>
     }
   </p>

@@ -89,7 +89,7 @@ fn watch(order: Order) {
   // If the whole trial doesn't fit the screen, it's the room that has to show.
   Window.scroll_into_view("trial")
   Window.scroll_into_view("parlor")
-  trial.replay(order)
+  trial.turns.replay(order)
 }
 
 view NextScarf() {
