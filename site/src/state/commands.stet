@@ -3,7 +3,7 @@ import widgets/dialog
 import widgets/shortcuts { Command }
 import ./game
 import ./coach
-import ./rehearsal
+import ./on_show
 import ./repair
 import ./trial
 
@@ -48,10 +48,14 @@ pub fn run(chosen: Action) {
     :move_basil => trial.move(:basil)
     :finish_alba => trial.finish(:alba)
     :finish_basil => trial.finish(:basil)
-    :undo => if rehearsal.is_on { rehearsal.turns.step_back() } else { trial.undo() }
-    :redo => if rehearsal.is_on { rehearsal.turns.step_forward() } else { trial.redo() }
+    :undo => on_show.step_back()
+    :redo => on_show.step_forward()
     :new_trial => trial.restart()
-    :cancel => if rehearsal.is_on { rehearsal.leave() } else { repair.cancel_pick() }
+    :cancel => {
+      // These belong to different halves of a puzzle, so at most one has anything to do.
+      on_show.leave_theory()
+      repair.cancel_pick()
+    }
     :help => @is_help_open = true
   }
 }

@@ -43,10 +43,3 @@ pub fn check_theory() {
     }
   }
 }
-
-// On a phone, a check's toast would lie over an order that's being watched. The widget has no call
-// that ends one early, so this presses each one's ×.
-pub fn dismiss_toasts() {
-  buttons = ".toast button"
-  for index in reverse 0..Window.find(buttons, "").size { Window.click_match(buttons, index) }
-}

@@ -27,17 +27,9 @@ pub fn begin(number: Int) {
   real = game.workbook.outcome(order) else panic("the notebook has only finished trials")
   @current = Rehearsal { number, real, supposed }
   @turns.replay(order)
-  Window.focus("play-or-pause")
-  Window.scroll_to("rehearsal")
 }
 
 pub fn end() {
   @turns.pause()
   @current = none
-}
-
-// Ends it, and goes back to where it was begun.
-pub fn leave() {
-  if @current is some(watched) { Window.focus("watch-{watched.number}") }
-  end()
 }

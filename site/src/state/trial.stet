@@ -1,6 +1,6 @@
 // The trial that's being played.
 import ../rules/knitters { Knitter }
-import ../rules/trials { Order, Outcome }
+import ../rules/trials { Order }
 import ../rules/waits { is_waiting, obeys, position_after }
 import ./game
 import ./playback { playback }
@@ -15,16 +15,6 @@ pub live is_stuck = is_held(:alba) and is_held(:basil)
 
 // A reliable repair's example goes past a waiting point. It can be watched, but not played on from.
 pub live is_forbidden = not obeys(@order, game.waits)
-
-// During the repair, the whole room can be watched, even what the knitters have in mind.
-pub live open_room = game.open_setup.map(setup => setup.room_after(@order))
-
-// The scarf and the counter, which are otherwise covered until the trial is over.
-pub live in_view: Outcome? = if @open_room is some(room) {
-  Outcome { stripes: room.stripes, count: room.counter }
-} else {
-  @outcome
-}
 
 // An order only makes sense under the rules that it was played by.
 task follow_rules {

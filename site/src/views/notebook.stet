@@ -3,7 +3,7 @@ import icons { Icon }
 import ../rules/trials { Order }
 import ../state/deduction
 import ../state/game
-import ../state/rehearsal
+import ../state/on_show
 import ../state/trial
 import ./scarf { Scarf }
 import ./timeline { Timeline }
@@ -26,7 +26,7 @@ pub view Notebook() {
 
 view Entry(number: Int, order: Order) {
   // As a live value, this doesn't have every entry drawn again at each move.
-  live is_current = order == if rehearsal.is_on { rehearsal.turns.timeline } else { trial.order }
+  live is_current = order == on_show.scene.order
 
   <li class="entry" aria-current={@is_current}>
     <button class="icon small" aria-label="Show trial {number}" on.click={trial.show(order)}>
@@ -41,7 +41,7 @@ view Entry(number: Int, order: Order) {
         class="small watch"
         id="watch-{number}"
         aria-label="Watch my theory on trial {number}"
-        on.click={watch_theory(number)}
+        on.click={on_show.watch_theory(number)}
       >
         <Icon name={icons.play}/>"Watch my theory"
       </button>
@@ -53,9 +53,4 @@ view Entry(number: Int, order: Order) {
       </div>
     }
   </li>
-}
-
-fn watch_theory(number: Int) {
-  deduction.dismiss_toasts()
-  rehearsal.begin(number)
 }

@@ -1,27 +1,22 @@
 // The room where the trial is played. What's under the cozy and behind the curtains isn't drawn
 // until the player may see it.
 import ../rules/knitters { Knitter }
-import ../rules/trials { Order, Outcome, Room, Stripe, turns_of }
-import ../state/game
-import ../state/rehearsal
-import ../state/trial
+import ../rules/trials { Stripe, turns_of }
+import ../state/on_show { Mood, Thought }
 import ./scarf { Patch, describe }
-import ./sitter { Mood, Sitter }
+import ./sitter { Sitter }
 
 const scarf_width = 90
 const stripe_height = 36
 const stripes_that_fit = 4
 
-// While the player's theory is being watched, the room shows that in place of the trial.
-live played: Order = if rehearsal.is_on { rehearsal.turns.played } else { trial.order }
-live open_room: Room? = rehearsal.current?.supposed.room_after(@played) else trial.open_room
-live in_view: Outcome? = rehearsal.current?.supposed.outcome(@played) else trial.in_view
+live scene = on_show.scene
 
 pub view Parlor() {
   <svg
     class="parlor"
     id="parlor"
-    class.unveiled={@in_view is not none}
+    class.unveiled={@scene.in_view is not none}
     viewBox="-320 0 640 320"
     role="img"
     aria-label={description()}
@@ -29,7 +24,7 @@ pub view Parlor() {
     <Backdrop/>
     <Counter/>
     <g transform="translate(0 96)">
-      if @in_view is some(seen) { <HangingScarf stripes={seen.stripes}/> }
+      if @scene.in_view is some(seen) { <HangingScarf stripes={seen.stripes}/> }
       <Curtains/>
     </g>
     for knitter in Knitter.all { <Seat knitter={knitter}/> }
@@ -38,25 +33,22 @@ pub view Parlor() {
 }
 
 fn description() -> Text {
-  seen = @in_view else return "Alba and Basil, with their counter and scarf covered."
-  if rehearsal.is_on { "Your theory so far. {describe(seen)}" } else { describe(seen) }
+  seen = @scene.in_view else return "Alba and Basil, with their counter and scarf covered."
+  if @scene.is_theory { "Your theory so far. {describe(seen)}" } else { describe(seen) }
 }
 
 view Seat(knitter: Knitter) {
   <g transform="translate({if knitter == :alba { -212 } else { 212 }} 296)">
-    <Sitter knitter={knitter} mood={mood(knitter)} steps_taken={turns_of(knitter, @played)}/>
-    <Thought knitter={knitter}/>
+    <Sitter
+      knitter={knitter}
+      mood={@scene.moods.of(knitter)}
+      steps_taken={turns_of(knitter, @scene.played)}
+    />
+    <Bubble knitter={knitter}/>
   </g>
 }
 
-fn mood(knitter: Knitter) -> Mood {
-  if rehearsal.is_on { return :busy }
-  if trial.is_held(knitter) { return :waiting }
-  outcome = trial.outcome else return :busy
-  if outcome == game.wanted { :pleased } else { :dismayed }
-}
-
-view Thought(knitter: Knitter) {
+view Bubble(knitter: Knitter) {
   live inward = if knitter == :alba { 1 } else { -1 }
 
   <g class="thought by-{knitter.name}">
@@ -64,12 +56,12 @@ view Thought(knitter: Knitter) {
     <circle cx={@inward * 48} cy="-209" r="6"/>
     <g transform="translate({@inward * 76} -246)">
       <ellipse rx="42" ry="31"/>
-      if @open_room is some(room) {
-        has_number = @played.has(knitter) or rehearsal.is_on
+      if @scene.thoughts is some(thoughts) {
+        thought = thoughts.of(knitter)
         <text class="remembered" y="3">
-          if has_number { "{room.remembered.of(knitter)}" } else { "…" }
+          if thought.number is some(number) { "{number}" } else { "…" }
         </text>
-        <text class="intention" y="17">{intention(knitter)}</text>
+        <text class="intention" y="17">{intention(thought, @scene.moods.of(knitter))}</text>
       } else {
         <text class="remembered" y="10">"?"</text>
       }
@@ -77,10 +69,9 @@ view Thought(knitter: Knitter) {
   </g>
 }
 
-fn intention(knitter: Knitter) -> Text {
-  routine = rehearsal.current?.supposed.routines.of(knitter) else game.open_routine(knitter)
-  next = routine.get(turns_of(knitter, @played)) else return "done"
-  if trial.is_held(knitter) { "waiting" } else { "next: {next.title}" }
+fn intention(thought: Thought, mood: Mood) -> Text {
+  next = thought.next else return "done"
+  if mood == :waiting { "waiting" } else { "next: {next.title}" }
 }
 
 view Backdrop() {
@@ -97,7 +88,7 @@ view Counter() {
     <rect class="brass" x="-7" y="22" width="14" height="12" rx="3"/>
     <rect class="brass" x="-34" y="30" width="68" height="46" rx="10"/>
     <rect class="dial" x="-26" y="37" width="52" height="32" rx="5"/>
-    if @in_view is some(seen) { <text y="62">"{seen.count}"</text> }
+    if @scene.in_view is some(seen) { <text y="62">"{seen.count}"</text> }
   </g>
   <g class="cozy">
     <circle cy="14" r="7"/>
@@ -143,7 +134,7 @@ view Curtains() {
 view Yarn() {
   <path class="strand" d="M-212 204C-170 320 -90 300 0 296C90 300 170 320 212 204"/>
   <g transform="translate(0 290)">
-    <g class="ball" style.rotate="{@played.size * 40}deg">
+    <g class="ball" style.rotate="{@scene.played.size * 40}deg">
       <circle r="21"/>
       <path d="M-18 -10q20 0 32 24M-20 1q15 1 24 19M-10 -18q19 4 30 22M-15 13l6 -8M8 -19l-4 6"/>
     </g>

@@ -2,6 +2,7 @@
 import icons { Icon }
 import ../rules/theories { Difference, first_difference }
 import ../rules/trials { Outcome, Stripe, turns_of }
+import ../state/on_show
 import ../state/rehearsal { Rehearsal }
 import ./parlor { Parlor }
 import ./scarf { LooseScarf }
@@ -11,7 +12,7 @@ pub view RehearsalPanel(watched: Rehearsal) {
   <section class="panel" id="rehearsal" aria-label="Your theory">
     <header>
       <h3>"Your theory, playing trial {watched.number}"</h3>
-      <button class="small" on.click={rehearsal.leave()}><Icon name={icons.x}/>"Leave"</button>
+      <button class="small" on.click={on_show.leave_theory()}><Icon name={icons.x}/>"Leave"</button>
     </header>
     <Parlor/>
     <div class="progress">

@@ -1,7 +1,6 @@
 // A knitter in an armchair, drawn with the origin on the floor between their feet.
 import ../rules/knitters { Knitter }
-
-pub type Mood = busy | waiting | pleased | dismayed
+import ../state/on_show { Mood }
 
 pub view Sitter(knitter: Knitter, mood: Mood, steps_taken: Int) {
   <g class="sitter by-{knitter.name}" data-mood={mood.name}>

@@ -4,9 +4,8 @@ import ../rules/mistakes { mistakes }
 import ../rules/pattern_book { last_handmade }
 import ../rules/repairs { Verdict }
 import ../rules/trials { Order, turns_of }
-import ../state/deduction
 import ../state/game
-import ../state/trial
+import ../state/on_show
 import ./scarf { Scarf }
 import ./timeline { Timeline, describe }
 
@@ -78,18 +77,9 @@ view Example(order: Order) {
     <Timeline order={order} taken={order.size}/>
     <div class="spread">
       <p class="example">"The order is {describe(order)}."</p>
-      <button on.click={watch(order)}><Icon name={icons.play}/>"Watch it"</button>
+      <button on.click={on_show.watch_order(order)}><Icon name={icons.play}/>"Watch it"</button>
     </div>
   }
-}
-
-fn watch(order: Order) {
-  deduction.dismiss_toasts()
-
-  // If the whole trial doesn't fit the screen, it's the room that has to show.
-  Window.scroll_into_view("trial")
-  Window.scroll_into_view("parlor")
-  trial.turns.replay(order)
 }
 
 view NextScarf() {
