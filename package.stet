@@ -5,6 +5,8 @@ limits site
   may connect to self
   // A handler that could make a Workbook could put it in place of one with a better result.
   only site/src/state/game may use site/src/rules/workbook.Workbook.new
+  // So could one that saved progress for itself.
+  only site/src/state/game may use site/src/state/saves.change
   // Nothing that draws may get round the Workbook, and fetch the secret routines for itself.
   only site/src/state/game may use site/src/rules/pattern_book.puzzle_numbered
 

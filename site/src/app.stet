@@ -7,6 +7,7 @@ import widgets/tooltips
 import ./state/commands
 import ./state/game
 import ./state/rehearsal
+import ./state/saves
 import ./views/controls { Controls }
 import ./views/desk { Desk }
 import ./views/help { Help }
@@ -18,8 +19,8 @@ import ./views/scarf { Scarf, Stitches }
 const config = site.Config { base: "./" }
 
 // Saved progress changes only by way of a Workbook, or when the player has agreed to start over.
-claim before game.forget(_) { dialog.confirm returned true }
-claim never uses Storage.set except [game.change, game.forget]
+claim before saves.forget(_) { dialog.confirm returned true }
+claim never uses Storage.set except [game.change, saves.forget]
 
 view Page() {
   var listener = shortcuts.Listener()

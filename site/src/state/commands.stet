@@ -5,6 +5,7 @@ import ./game
 import ./coach
 import ./on_show
 import ./repair
+import ./saves
 import ./trial
 
 pub type Action =
@@ -72,7 +73,7 @@ pub action start_over() {
     is_destructive: true,
   )
   if not is_sure { return }
-  game.forget(number)
+  saves.forget(number)
   coach.forget()
   trial.restart()
 }

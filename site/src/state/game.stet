@@ -1,40 +1,19 @@
 // The puzzle that's open, and the player's saved progress.
-import json { Json }
 import router
-import storage
 import ../rules/knitters { Knitter, Step }
 import ../rules/pattern_book {
   PuzzleNumber, last_handmade, next_to_mend, next_unmended, puzzle_numbered,
 }
-import ../rules/progress { Progress, Standing }
+import ../rules/progress { Standing }
 import ../rules/puzzles { Puzzle }
 import ../rules/trials { Setup }
 import ../rules/waits { Wait }
 import ../rules/workbook { Workbook }
+import ./saves
 
 pub table Stage | title: Str {
   deduce        | "Work out the routines"
   repair        | "Mend the scarf"
-}
-
-data Saved { puzzles: Map<Int, Progress> = Map() }
-Saved is Json
-
-live saved = storage.slot("two-knitters", Saved {}, from_text: try_read_saved)
-
-fn try_read_saved(text: Str) -> Saved? {
-  read_saved(text) catch _ { none }
-}
-
-// Reads each scarf's entry by itself, so that one which can't be read costs only that scarf.
-fn read_saved(text: Str) -> Saved {
-  var found = Saved {}
-  for entry in json.parse(text).at("puzzles").items() {
-    alone = json.try_decode<Saved>(json.fill(`{"puzzles": [?]}`, entry.tree())) else continue
-    for scarf, its_progress in alone.puzzles { found.puzzles[scarf] = its_progress }
-  }
-
-  found
 }
 
 pub live number: PuzzleNumber = number_in_address() else 1
@@ -78,7 +57,7 @@ fn number_in_address() -> PuzzleNumber? {
 }
 
 fn workbook_for(puzzle_number: Int, its_puzzle: Puzzle) -> Workbook {
-  Workbook(its_puzzle, @saved.value.puzzles.get(puzzle_number))
+  Workbook(its_puzzle, saves.by_scarf.get(puzzle_number))
 }
 
 pub fn title_and_standing(puzzle_number: PuzzleNumber) -> (Text, Standing) {
@@ -101,25 +80,19 @@ pub fn next_from_verdict() -> Int {
 
 fn saved_as_mended() -> Set<Int> {
   var mended = Set<Int>()
-  for scarf, its_progress in @saved.value.puzzles {
+  for scarf, its_progress in saves.by_scarf {
     if its_progress.standing is :reliable | :perfect { mended.add(scarf) }
   }
 
   mended
 }
 
-// Changes the progress on the open puzzle, and saves it. It starts from the newest saved progress,
-// since another tab may have got further than this one has heard.
+// Changes the progress on the open puzzle, and saves it.
 pub fn change<R: Owned>(update: pure fn(edit Workbook) -> R) -> R {
-  (key, open_puzzle) = (@number, @puzzle)
-  @saved.change(it => {
-    var newest = Workbook(open_puzzle, it.puzzles.get(key))
+  open_puzzle = @puzzle
+  saves.change(@number, saved => {
+    var newest = Workbook(open_puzzle, saved)
     answer = update(edit newest)
-    it.puzzles[key] = copy newest.progress
-    answer
+    (newest.progress, answer)
   })
-}
-
-pub fn forget(puzzle_number: Int) {
-  @saved.change(it => it.puzzles.retain((other, _) => other != puzzle_number))
 }

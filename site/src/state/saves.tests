@@ -1,6 +1,8 @@
 import json { Sample }
 import random
 import test_tabs { BrowserTab, css, open_tab }
+import ../rules/pattern_book { puzzle_numbered }
+import ../rules/progress { Standing }
 import ../views/player {
   mend, play, save_text, saved_text, scarf_in, shown, storage_key, try_repair,
 }
