@@ -1,20 +1,12 @@
 // The puzzle that's open, and the player's saved progress.
 import router
-import ../rules/knitters { Knitter, Step }
 import ../rules/pattern_book {
   PuzzleNumber, last_handmade, next_to_mend, next_unmended, puzzle_numbered,
 }
 import ../rules/progress { Standing }
 import ../rules/puzzles { Puzzle }
-import ../rules/trials { Setup }
-import ../rules/waits { Wait }
 import ../rules/workbook { Workbook }
 import ./saves
-
-pub table Stage | title: Str {
-  deduce        | "Work out the routines"
-  repair        | "Mend the scarf"
-}
 
 pub live number: PuzzleNumber = number_in_address() else 1
 
@@ -27,29 +19,6 @@ pub live wanted = @puzzle.wanted()
 pub live workbook = workbook_for(@number, @puzzle)
 pub live progress = @workbook.progress
 pub live is_deduced = @workbook.is_deduced()
-
-// The repair opens once the routines are known, unless the player goes back to their notes.
-var chosen_stage = Stage.repair
-pub live stage = if @is_deduced { @chosen_stage } else { Stage.deduce }
-
-// The routines are shown only during the repair.
-pub live open_setup: Setup? = if @stage == :repair { @workbook.known_setup() } else { none }
-
-// A knitter's steps, or none of them while they aren't shown.
-pub fn open_routine(knitter: Knitter) -> List<Step> {
-  if @open_setup is some(setup) { setup.routines.of(knitter) } else { [] }
-}
-
-// The waiting points in force. The notebook's trials are always played without any.
-pub live waits: List<Wait> = if @stage == :repair { @progress.waits } else { [] }
-
-task forget_chosen_stage {
-  restart on @number, @is_deduced
-
-  go_to(:repair)
-}
-
-pub fn go_to(next: Stage) { @chosen_stage = next }
 
 fn number_in_address() -> PuzzleNumber? {
   text = try router.query("scarf")

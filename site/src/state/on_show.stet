@@ -5,6 +5,7 @@ import ../rules/trials { Count, Order, Outcome, Setup }
 import ../rules/waits { position_after }
 import ./game
 import ./rehearsal
+import ./stage
 import ./trial
 
 pub type Mood = busy | waiting | pleased | dismayed
@@ -52,7 +53,7 @@ fn trial_scene() -> Scene {
     moods: Pair { alba: mood_in_trial(:alba), basil: mood_in_trial(:basil) },
   }
 
-  setup = game.open_setup else return covered
+  setup = stage.open_setup else return covered
   var thoughts = thoughts_after(setup, played)
   for knitter in Knitter.all {
     if not played.has(knitter) { thoughts.of(knitter).number = none }

@@ -5,16 +5,17 @@ import ../rules/repairs { Verdict }
 import ../rules/trials { Order }
 import ../rules/waits { Wait, obeys }
 import ./game
+import ./stage
 import ./trial
 
-pub live orders: List<Order> = if game.open_setup is some(setup) { all_orders(setup) } else { [] }
-pub live allowed_orders = @orders.filter(order => obeys(order, game.waits))
+pub live orders: List<Order> = if stage.open_setup is some(setup) { all_orders(setup) } else { [] }
+pub live allowed_orders = @orders.filter(order => obeys(order, stage.waits))
 
 // A waiting point takes two picks. This is the first: the step that is to wait.
 pub var picked: (Knitter, Size)? = none
 
 task forget_pick {
-  restart on game.number, game.stage
+  restart on game.number, stage.current
 
   cancel_pick()
 }
@@ -38,7 +39,7 @@ pub fn remove(wait: Wait) { game.change(it => it.remove_wait(wait)) }
 pub var verdict: Verdict? = none
 
 task forget_verdict {
-  restart on game.number, game.stage, game.waits
+  restart on game.number, stage.current, stage.waits
 
   @verdict = none
 }

@@ -5,6 +5,7 @@ import ../rules/waits { is_waiting, obeys, position_after }
 import ./game
 import ./playback { playback }
 import ./rehearsal
+import ./stage
 
 pub live turns = playback()
 
@@ -14,22 +15,22 @@ pub live is_over = @outcome is not none
 pub live is_stuck = is_held(:alba) and is_held(:basil)
 
 // A reliable repair's example goes past a waiting point. It can be watched, but not played on from.
-pub live is_forbidden = not obeys(@order, game.waits)
+pub live is_forbidden = not obeys(@order, stage.waits)
 
 // An order only makes sense under the rules that it was played by.
 task follow_rules {
-  restart on game.number, game.stage, game.waits
+  restart on game.number, stage.current, stage.waits
 
   restart()
 }
 
 pub fn can_move(knitter: Knitter) -> Bool {
-  not rehearsal.is_on and game.workbook.can_move(knitter, @order, game.waits)
+  not rehearsal.is_on and game.workbook.can_move(knitter, @order, stage.waits)
 }
 
 // Whether a waiting point is keeping a knitter from their next step.
 pub fn is_held(knitter: Knitter) -> Bool {
-  not @is_forbidden and is_waiting(knitter, position_after(@order), game.waits)
+  not @is_forbidden and is_waiting(knitter, position_after(@order), stage.waits)
 }
 
 pub fn move(knitter: Knitter) {
@@ -38,7 +39,7 @@ pub fn move(knitter: Knitter) {
 
 pub fn finish(knitter: Knitter) {
   if can_move(knitter) {
-    advance_to(game.workbook.after_finishing(knitter, @order, game.waits))
+    advance_to(game.workbook.after_finishing(knitter, @order, stage.waits))
   }
 }
 
@@ -62,7 +63,7 @@ pub fn run(whole: Order) {
 }
 
 fn record_if_over() {
-  if @is_over and game.stage == :deduce {
+  if @is_over and stage.current == :deduce {
     played = @order
     game.change(it => it.record(played))
   }

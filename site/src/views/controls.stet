@@ -4,6 +4,7 @@ import ../rules/knitters { Knitter }
 import ../rules/mistakes { mistakes }
 import ../rules/trials { turns_of }
 import ../state/game
+import ../state/stage
 import ../state/trial
 import ./timeline { Timeline }
 
@@ -77,7 +78,7 @@ view Report() {
       none if trial.is_forbidden => <span class="muted">
         "Your waiting points forbid this order. Watch it, or step through with Undo and Redo."
       </span>
-      none if game.stage == :repair => <span class="muted">
+      none if stage.current == :repair => <span class="muted">
         "Nothing is hidden now. Try an order."
       </span>
       none => <span class="muted">"Choose who moves. You'll see the scarf when both finish."</span>

@@ -1,6 +1,7 @@
 // The player's side of the page, with a tab for each half of the puzzle.
 import widgets/tabs
-import ../state/game { Stage }
+import ../state/game
+import ../state/stage { Stage }
 import ./hint_panel { HintPanel }
 import ./notebook { Notebook }
 import ./repair_desk { RepairDesk }
@@ -14,14 +15,14 @@ pub view Desk() {
       id="stages"
       aria-label="Stages"
       items={Stage.all}
-      selected={game.stage}
+      selected={stage.current}
       disabled={@locked}
-      on.select={game.go_to(value)}
+      on.select={stage.go_to(value)}
     >
-      view label(stage) { {stage.title} }
+      view label(item) { {item.title} }
     </tabs.Tabs>
     <tabs.Panel id="stages" class="stage">
-      match game.stage {
+      match stage.current {
         :deduce => {
           <TheoryForm/>
           if not game.is_deduced { <HintPanel/> }

@@ -3,6 +3,7 @@
 import ../rules/knitters { Knitter }
 import ../rules/waits { Wait, position_after }
 import ../state/game
+import ../state/stage
 import ../state/trial
 import ./step_icon { StepIcon }
 
@@ -31,7 +32,7 @@ pub view OrderMap() {
       for x in 0..=@width by spacing {
         for y in 0..=@height by spacing { <circle class="peg" cx={x} cy={y} r="2.2"/> }
       }
-      for wait in game.waits key (wait.waiter, wait.step, wait.until) { <Fence wait={wait}/> }
+      for wait in stage.waits key (wait.waiter, wait.step, wait.until) { <Fence wait={wait}/> }
       <circle class="goal" cx={@width} cy={@height} r="6"/>
       <polyline class="route" points={route(trial.order)}/>
       <circle class="here" cx={@here.alba * spacing} cy={@here.basil * spacing} r="6"/>
@@ -43,12 +44,12 @@ pub view OrderMap() {
 }
 
 view Axes() {
-  for i, step in game.open_routine(:alba) key i {
+  for i, step in stage.open_routine(:alba) key i {
     <g class="axis by-alba" transform="translate({i * spacing + half} -22)">
       <StepIcon step={step} x="-8" y="-8" width="16" height="16"/>
     </g>
   }
-  for i, step in game.open_routine(:basil) key i {
+  for i, step in stage.open_routine(:basil) key i {
     <g class="axis by-basil" transform="translate(-22 {i * spacing + half})">
       <StepIcon step={step} x="-8" y="-8" width="16" height="16"/>
     </g>

@@ -2,6 +2,7 @@
 import ../rules/knitters { Knitter, Pair, Routine, Step }
 import ../rules/trials { Order, turns_of }
 import ../state/game
+import ../state/stage
 import ./step_icon { StepIcon }
 
 const label_width = 18
@@ -10,7 +11,7 @@ const spacing = 26
 // The beads after the first `taken` are drawn as still to come. They show the steps of the
 // `supposed` routines if there are any, and otherwise what's known of the true ones.
 pub view Timeline(order: Order, taken: Size, scale: F64 = 1.0, supposed: Pair<Routine>? = none) {
-  live routines = supposed else game.open_setup?.routines
+  live routines = supposed else stage.open_setup?.routines
   live turns = game.workbook.length(:alba) + game.workbook.length(:basil)
   live width = label_width + @turns * spacing
 

@@ -4,6 +4,7 @@ import ../rules/knitters { Knitter }
 import ../rules/waits { Wait }
 import ../state/game
 import ../state/repair
+import ../state/stage
 import ./step_icon { StepIcon }
 
 // This is a step's height and the gap below it, as wait_editor.css sets them.
@@ -22,7 +23,7 @@ view Steps(knitter: Knitter) {
 
   <div class="steps by-{knitter.name}" class.invited={@is_invited}>
     <h4>{knitter.title}</h4>
-    for index, step in game.open_routine(knitter) key index {
+    for index, step in stage.open_routine(knitter) key index {
       <button
         aria-label={step_name(knitter, index)}
         aria-pressed={repair.picked == (knitter, index)}
@@ -40,7 +41,7 @@ view Threads() {
   live rows = max(game.workbook.length(:alba), game.workbook.length(:basil))
 
   <svg class="threads" viewBox="-40 0 80 {@rows * row_height}" aria-hidden="true">
-    for wait in game.waits key (wait.waiter, wait.step, wait.until) { <Thread wait={wait}/> }
+    for wait in stage.waits key (wait.waiter, wait.step, wait.until) { <Thread wait={wait}/> }
   </svg>
 }
 
@@ -72,7 +73,7 @@ pub view Instruction() {
 
 pub view WaitList() {
   <ul class="waits" aria-label="Waiting points" tabindex="-1">
-    for wait in game.waits key (wait.waiter, wait.step, wait.until) {
+    for wait in stage.waits key (wait.waiter, wait.step, wait.until) {
       waiting = step_name(wait.waiter, wait.step)
       <li class="by-{wait.waiter.name}">
         <Icon name={icons.circle_pause}/>
@@ -90,5 +91,5 @@ pub view WaitList() {
 }
 
 fn step_name(knitter: Knitter, index: Size) -> Text {
-  "{knitter.title}'s step {index + 1} ({game.open_routine(knitter)[index].title})"
+  "{knitter.title}'s step {index + 1} ({stage.open_routine(knitter)[index].title})"
 }
