@@ -73,8 +73,8 @@ const habits: List<Text> = [
 const patterns: List<List<Knitter>> =
   interleavings(1, 1) + interleavings(1, 2) + interleavings(2, 1) + interleavings(2, 2)
 
-// Where a verdict's link leads.
-pub fn next_to_mend(current: PuzzleNumber, mended: Set<Int>) -> Int {
+// The first later handmade scarf that hasn't been mended, or else the basket's next.
+pub fn next_for_verdict_link(current: PuzzleNumber, mended: Set<Int>) -> Int {
   // While a later scarf is still to do, the link skips none of them, and opens none that's mended.
   claim every later in (current + 1)..=last_number {
     if not mended.has(later) { current < result <= later and not mended.has(result) }
@@ -82,18 +82,18 @@ pub fn next_to_mend(current: PuzzleNumber, mended: Set<Int>) -> Int {
 
   // With no later handmade scarf to do, it agrees with the basket button.
   claim if every later in (current + 1)..=last_handmade { mended.has(later) } {
-    result == next_unmended(current, mended)
+    result == next_for_basket_button(current, mended)
   }
 
   for candidate in (current + 1)..=last_handmade {
     if not mended.has(candidate) { return candidate }
   }
 
-  next_unmended(current, mended)
+  next_for_basket_button(current, mended)
 }
 
 // The next puzzle from the basket that hasn't been mended, so that a player can carry on there.
-pub fn next_unmended(current: PuzzleNumber, mended: Set<Int>) -> Int {
+pub fn next_for_basket_button(current: PuzzleNumber, mended: Set<Int>) -> Int {
   claim last_handmade < result <= last_number
   claim every other in (last_handmade + 1)..=last_number {
     if other != current and not mended.has(other) { result != current and not mended.has(result) }

@@ -1,8 +1,7 @@
-// The puzzle that's open, and the player's saved progress.
+// The puzzle that's open, and the progress on it. Only this file may fetch a puzzle or make a
+// Workbook, as package.stet says.
 import router
-import ../rules/pattern_book {
-  PuzzleNumber, last_handmade, next_to_mend, next_unmended, puzzle_numbered,
-}
+import ../rules/pattern_book { PuzzleNumber, puzzle_numbered }
 import ../rules/progress { Standing }
 import ../rules/puzzles { Puzzle }
 import ../rules/workbook { Workbook }
@@ -32,28 +31,6 @@ fn workbook_for(puzzle_number: Int, its_puzzle: Puzzle) -> Workbook {
 pub fn title_and_standing(puzzle_number: PuzzleNumber) -> (Text, Standing) {
   its_puzzle = puzzle_numbered(puzzle_number)
   (its_puzzle.title, workbook_for(puzzle_number, its_puzzle).progress.standing)
-}
-
-pub fn next_from_basket() -> Int { next_unmended(@number, saved_as_mended()) }
-
-pub fn next_from_verdict() -> Int {
-  // A handmade scarf whose save doesn't fit is shown as unsolved, so it's still to do.
-  var mended = saved_as_mended()
-  for scarf in 1..=last_handmade {
-    (_, standing) = title_and_standing(scarf)
-    if standing == :unsolved { _ = mended.swap_remove(scarf) }
-  }
-
-  next_to_mend(@number, mended)
-}
-
-fn saved_as_mended() -> Set<Int> {
-  var mended = Set<Int>()
-  for scarf, its_progress in saves.by_scarf {
-    if its_progress.standing is :reliable | :perfect { mended.add(scarf) }
-  }
-
-  mended
 }
 
 // Changes the progress on the open puzzle, and saves it.

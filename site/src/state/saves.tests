@@ -1,13 +1,14 @@
 import json { Sample }
-import random
 import test_tabs { BrowserTab, css, open_tab }
 import ../rules/pattern_book { puzzle_numbered }
-import ../rules/progress { Standing }
 import ../views/player {
   mend, play, save_text, saved_text, scarf_in, shown, storage_key, try_repair,
 }
 
 with test_tabs
+
+// The text that the page would save for this progress.
+pub fn text_for(puzzles: Map<Int, Progress>) -> Text { json.encode(Saved { puzzles }) }
 
 // Wins scarf 1's rosette elsewhere, and saves that without the tab hearing of it.
 fn win_unheard(tab: BrowserTab) {
@@ -112,40 +113,4 @@ test "a scarf can be played to the end when nothing can be saved" {
   tab.click("Check my theory")
   try_repair(tab, "A4<B1")
   expect shown(tab, "[data-standing=perfect]") == "1"
-}
-
-// Progress with any result, which now and then no longer fits its scarf.
-fn random_progress(blank: Progress, edit dice: random.Rng) -> Progress {
-  results: List<Standing> = [:unsolved, :deduced, :reliable, :reliable, :perfect, :perfect]
-  var drawn = Progress { ..blank, standing: results[dice.below(results.size)] }
-  if dice.below(6) == 0 { drawn.revealed.alba = 9 }
-  drawn
-}
-
-test "whatever is saved, a verdict's link agrees with the buttons at the top" {
-  set_time_limit(120s)
-  open = each(1, 4, 7, 8, 9, 10)
-  blanks = List.filled_by(12, index => Progress(puzzle_numbered(index + 1).setup))
-  repair = puzzle_numbered(open).proposed_repair()
-  repaired = Progress { ..blanks[open - 1], waits: repair, standing: :perfect }
-  tab = open_tab("/?scarf={open}")
-  var dice = random.new(open)
-  for round in 0..20 {
-    var drawn = Saved {}
-    for index, blank in blanks { drawn.puzzles[index + 1] = random_progress(blank, edit dice) }
-    drawn.puzzles[open] = repaired
-    save_text(tab, json.encode(drawn))
-    if round == 0 { tab.click("Check every order") }
-
-    var href = tab.attribute("Another from the basket", "href")
-    var words = if open <= 8 { "On to the basket" } else { "Next scarf" }
-    for later in reverse (open + 1)..=8 {
-      if tab.attribute("Scarf {later}", "data-standing") is some("unsolved" | "deduced") {
-        href = tab.attribute("Scarf {later}", "href")
-        words = "Next scarf"
-      }
-    }
-
-    expect tab.attribute(css(".verdict a"), "href") == href and shown(tab, ".verdict a") == words
-  }
 }

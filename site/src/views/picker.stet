@@ -2,25 +2,25 @@
 import icons { Icon }
 import ../rules/pattern_book { last_handmade }
 import ../state/game
+import ../state/links
 
 pub view Picker() {
   live is_from_basket = game.number > last_handmade
 
   <nav aria-label="Scarves">
-    for number in 1..=last_handmade {
-      (title, standing) = game.title_and_standing(number)
+    for button in links.buttons {
       <a
-        href="?scarf={number}"
-        data-standing={standing.name}
-        aria-label="Scarf {number}"
-        aria-current={if game.number == number { "page" }}
-        data-tip="{title}: {standing.title}"
+        href="?scarf={button.number}"
+        data-standing={button.standing.name}
+        aria-label="Scarf {button.number}"
+        aria-current={if game.number == button.number { "page" }}
+        data-tip="{button.title}: {button.standing.title}"
       >
-        "{number}"
+        "{button.number}"
       </a>
     }
     <a
-      href="?scarf={game.next_from_basket()}"
+      href="?scarf={links.from_basket_button}"
       class.current={@is_from_basket}
       aria-label="Another from the basket"
       data-tip="Another from the basket"

@@ -5,6 +5,7 @@ import ../rules/pattern_book { last_handmade }
 import ../rules/repairs { Verdict }
 import ../rules/trials { Order, turns_of }
 import ../state/game
+import ../state/links
 import ../state/on_show
 import ./scarf { Scarf }
 import ./timeline { Timeline, describe }
@@ -83,7 +84,7 @@ view Example(order: Order) {
 }
 
 view NextScarf() {
-  live next = game.next_from_verdict()
+  live next = links.from_verdict
 
   <a class="button primary" href="?scarf={@next}">
     if game.number <= last_handmade < @next { "On to the basket" } else { "Next scarf" }

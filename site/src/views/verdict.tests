@@ -183,42 +183,3 @@ test "a verdict isn't carried to another scarf" {
   tab.click("Scarf 1")
   expect tab.count(css(".verdict")) == 0
 }
-
-test "On to the basket passes over a basket scarf that's mended" {
-  mend(9, "A5<B1").close()
-  tab = mend(8, "B4<A5 A3<B1 A4<B3 A8<B5")
-  tab.click("On to the basket")
-  expect tab.address() == "/?scarf=10"
-  tab.click("Scarf 8")
-  expect shown(tab, "h2") == "8. The County Show"
-}
-
-test "Next scarf passes over one that's reliable, but not one whose routines are only found" {
-  mend(2, "B4<A1").close()
-  open_repair(3).close()
-  tab = mend(1, "A4<B1")
-  expect shown(tab, "[data-standing=reliable], [data-standing=deduced]") == "2 3"
-  tab.click("Next scarf")
-  expect tab.address() == "/?scarf=3"
-}
-
-test "the link is to the basket once the later handmade scarves are mended" {
-  mend(8, "B4<A5 A3<B1 A4<B3 A8<B5").close()
-  tab = mend(7, "B3<A1 B4<A5 A3<B5 A6<B7")
-  tab.click("On to the basket")
-  expect tab.address() == "/?scarf=9"
-}
-
-test "after the last scarf, the basket starts again" {
-  tab = mend(9999, "A7<B1")
-  tab.click("Next scarf")
-  expect tab.address() == "/?scarf=9"
-}
-
-test "when the basket starts again, both links pass over a scarf that's mended" {
-  mend(9, "A5<B1").close()
-  tab = mend(9999, "A7<B1")
-  expect shown(tab, ".verdict h4") == "The scarf is reliable!"
-  tab.click(each("Next scarf", "Another from the basket"))
-  expect tab.address() == "/?scarf=10"
-}
