@@ -1,5 +1,6 @@
 // What the player has seen of a puzzle, and the pairs of routines that would explain it.
 import ./knitters { Knitter, Pair, Routine, Step, max_steps }
+import ./orders { uninterrupted_order }
 import ./solos { alone, one_after_the_other, rows_by, rows_of, solo_count, solo_rows }
 import ./trials { Count, Order, Outcome, Setup, as_pairs, count_after, moves_in, stripes_after }
 
@@ -62,12 +63,11 @@ pub spec fn Clues.has_tried(self, order: [Knitter]) -> Bool {
   any seen in @trials { seen.order == order }
 }
 
-// The order in which one knitter finishes before the other begins.
 pub fn Clues.uninterrupted(self, first: Knitter) -> Order {
   claim @is_complete(result)
   claim every turn, knitter in result { (knitter == first) == (turn < @lengths.of(first)) }
 
-  List.filled(@lengths.of(first), first) + List.filled(@lengths.of(first.other()), first.other())
+  uninterrupted_order(first, Pair { alba: @lengths.alba, basil: @lengths.basil })
 }
 
 pub fn Clues.outcome_of(self, order: [Knitter]) -> Outcome? {

@@ -1,5 +1,5 @@
 // Lists the interleavings of two routines. Every check of "all the orders" rests on this.
-import ./knitters { Knitter }
+import ./knitters { Knitter, Pair }
 import ./trials { Order, Setup }
 
 // Every order in which each knitter has the given number of turns.
@@ -41,6 +41,13 @@ pub fn all_orders(setup: Setup) -> List<Order> {
   claim result.all_distinct(order => order)
 
   interleavings(setup.length(:alba), setup.length(:basil))
+}
+
+// The order in which one knitter finishes before the other begins.
+pub fn uninterrupted_order(first: Knitter, turns: Pair<Size>) -> Order {
+  claim every knitter: Knitter { result.count_of(knitter) == turns.of(knitter) }
+
+  List.filled(turns.of(first), first) + List.filled(turns.of(first.other()), first.other())
 }
 
 // The order that changes knitter least often, since that's the easiest example to follow.

@@ -1,6 +1,6 @@
 // A puzzle is a pair of secret routines, and the scarf that they're meant to knit.
-import ./knitters { Knitter }
-import ./orders { all_orders }
+import ./knitters { Knitter, Pair }
+import ./orders { all_orders, uninterrupted_order }
 import ./repairs { judge }
 import ./trials { Order, Outcome, Setup, Stripe }
 import ./waits { Wait, can_be_entered, obeys, with_wait }
@@ -29,7 +29,11 @@ pub fn Puzzle.wanted(self) -> Outcome {
 pub fn Puzzle.is_fair(self) -> Bool {
   claim if result { goes_wrong(self) and has_perfect_repair(self) }
 
-  is_spoiled = Knitter.all.any(first => @setup.outcome(@back_to_back(first)) != @wanted())
+  lengths = Pair { alba: @setup.length(:alba), basil: @setup.length(:basil) }
+  is_spoiled = Knitter.all.any(first => {
+    @setup.outcome(uninterrupted_order(first, lengths)) != @wanted()
+  })
+
   is_spoiled and judge(@setup, @wanted(), @proposed_repair()) == :perfect
 }
 
@@ -43,14 +47,6 @@ pub spec fn has_perfect_repair(puzzle: Puzzle) -> Bool {
   any waits: List<Wait> {
     can_be_entered(waits, puzzle.setup) and judge(puzzle.setup, puzzle.wanted(), waits) == :perfect
   }
-}
-
-// The order in which one knitter finishes before the other begins.
-fn Puzzle.back_to_back(self, first: Knitter) -> Order {
-  claim @setup.is_complete(result)
-
-  List.filled(@setup.length(first), first)
-    + List.filled(@setup.length(first.other()), first.other())
 }
 
 // Makes each step wait for as long as all the good orders do. That may still let a bad order

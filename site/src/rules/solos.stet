@@ -1,8 +1,6 @@
 // What one routine comes to when nobody interrupts it. An uninterrupted trial is two of these.
 import ./knitters { Knitter, Step }
-import ./trials {
-  Count, Outcome, Setup, Stripe, as_pairs, count_after, in_mind, moves_in, stripes_after,
-}
+import ./trials { Count, Setup, Stripe, as_pairs, count_after, in_mind, moves_in, stripes_after }
 
 pub data Solo { rows: List<Count>, count: Count }
 
