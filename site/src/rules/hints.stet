@@ -1,15 +1,15 @@
 // Which hint to give. It's chosen from the clues and the marks, and never from the true routines.
 import ./clues { Clues, fits }
-import ./knitters { Knitter, Pair, Routine }
+import ./knitters { Knitter, Pair, Routine, StepId }
 import ./orders { interleavings, is_simpler, simplest_where }
 import ./theories { Theory }
 import ./trials { Order }
 
-// A hint about a step names it, counting from 0, and has no room to say what it is.
+// A hint about a step only names it, and has no room to say what it is.
 pub type Hint =
   | missing_trial(Order)
-  | ruled_out(Knitter, Size)
-  | deducible(Knitter, Size)
+  | ruled_out(StepId)
+  | deducible(StepId)
   | telling_trial(Order)
   | nothing_more
 
@@ -17,21 +17,19 @@ pub fn Hint.suggested_order(self) -> Order? {
   if self is :missing_trial(order) | :telling_trial(order) { order } else { none }
 }
 
-pub fn Hint.named_step(self) -> (Knitter, Size)? {
-  if self is :ruled_out(knitter, index) | :deducible(knitter, index) {
-    (knitter, index)
-  } else {
-    none
-  }
+pub fn Hint.named_step(self) -> StepId? {
+  if self is :ruled_out(step) | :deducible(step) { step } else { none }
 }
 
-pub spec fn is_ruled_out(knitter: Knitter, index: Int, theory: Theory, clues: Clues) -> Bool {
+pub spec fn is_ruled_out(step: StepId, theory: Theory, clues: Clues) -> Bool {
+  StepId { knitter, index } = step
   theory.of(knitter).get(index) is some(some(mark)) and every pair: Pair<Routine> {
     if fits(pair, clues) { pair.of(knitter).get(index) != mark }
   }
 }
 
-pub spec fn is_deducible(knitter: Knitter, index: Int, theory: Theory, clues: Clues) -> Bool {
+pub spec fn is_deducible(step: StepId, theory: Theory, clues: Clues) -> Bool {
+  StepId { knitter, index } = step
   theory.of(knitter).get(index) is some(none) and every one: Pair<Routine> {
     every other: Pair<Routine> {
       if fits(one, clues) and fits(other, clues) {
@@ -57,8 +55,8 @@ pub spec fn applies(hint: Hint, theory: Theory, clues: Clues) -> Bool {
     :missing_trial(order) => (order == clues.uninterrupted(:alba)
         or order == clues.uninterrupted(:basil))
       and not clues.has_tried(order)
-    :ruled_out(knitter, index) => is_ruled_out(knitter, index, theory, clues)
-    :deducible(knitter, index) => is_deducible(knitter, index, theory, clues)
+    :ruled_out(step) => is_ruled_out(step, theory, clues)
+    :deducible(step) => is_deducible(step, theory, clues)
     :telling_trial(order) => is_telling(order, clues)
     :nothing_more => true
   }
@@ -67,8 +65,8 @@ pub spec fn applies(hint: Hint, theory: Theory, clues: Clues) -> Bool {
 spec fn rule_number(hint: Hint) -> Int {
   match hint {
     :missing_trial(_) => 1
-    :ruled_out(_, _) => 2
-    :deducible(_, _) => 3
+    :ruled_out(_) => 2
+    :deducible(_) => 3
     :telling_trial(_) => 4
     :nothing_more => 5
   }
@@ -78,18 +76,16 @@ spec fn rule_number(hint: Hint) -> Int {
 spec fn comes_before(one: Hint, other: Hint, clues: Clues) -> Bool {
   match (one, other) {
     (:missing_trial(order), :missing_trial(_)) => order == clues.uninterrupted(:alba)
-    (:ruled_out(knitter, index), :ruled_out(whose, later)) =>
-      is_no_later((knitter, index), (whose, later))
-    (:deducible(knitter, index), :deducible(whose, later)) =>
-      is_no_later((knitter, index), (whose, later))
+    (:ruled_out(step), :ruled_out(later)) => is_no_later(step, later)
+    (:deducible(step), :deducible(later)) => is_no_later(step, later)
     (:telling_trial(order), :telling_trial(later)) => is_simpler(order, later)
     else => rule_number(one) < rule_number(other)
   }
 }
 
 // Alba's steps come before Basil's, lowest first.
-spec fn is_no_later(one: (Knitter, Size), other: (Knitter, Size)) -> Bool {
-  if one.0 == other.0 { one.1 <= other.1 } else { one.0 == :alba }
+spec fn is_no_later(one: StepId, other: StepId) -> Bool {
+  if one.knitter == other.knitter { one.index <= other.index } else { one.knitter == :alba }
 }
 
 pub fn next_hint(clues: Clues, theory: Theory) -> Hint {
@@ -105,14 +101,8 @@ pub fn next_hint(clues: Clues, theory: Theory) -> Hint {
     return :missing_trial(clues.uninterrupted(:basil))
   }
 
-  if first_ruled_out(theory, pairs, clues) is some((knitter, index)) {
-    return :ruled_out(knitter, index)
-  }
-
-  if first_deducible(theory, pairs, clues) is some((knitter, index)) {
-    return :deducible(knitter, index)
-  }
-
+  if first_ruled_out(theory, pairs, clues) is some(step) { return :ruled_out(step) }
+  if first_deducible(theory, pairs, clues) is some(step) { return :deducible(step) }
   if simplest_telling(pairs, clues) is some(order) { :telling_trial(order) } else { :nothing_more }
 }
 
@@ -120,21 +110,17 @@ spec fn are_those_that_fit(pairs: [Pair<Routine>], clues: Clues) -> Bool {
   every pair: Pair<Routine> { pairs.has(pair) == fits(pair, clues) }
 }
 
-fn first_ruled_out(theory: Theory, pairs: [Pair<Routine>], clues: Clues) -> (Knitter, Size)? {
+fn first_ruled_out(theory: Theory, pairs: [Pair<Routine>], clues: Clues) -> StepId? {
   proved require are_those_that_fit(pairs, clues)
-  claim if result is some((knitter, index)) { is_ruled_out(knitter, index, theory, clues) }
-  claim every whose: Knitter {
-    every later: Size {
-      if is_ruled_out(whose, later, theory, clues) {
-        result is some(step) and is_no_later(step, (whose, later))
-      }
-    }
+  claim if result is some(step) { is_ruled_out(step, theory, clues) }
+  claim every later: StepId {
+    if is_ruled_out(later, theory, clues) { result is some(step) and is_no_later(step, later) }
   }
 
   for knitter in Knitter.all {
     for index, mark in theory.of(knitter) {
       if mark is some(step) and pairs.all(pair => pair.of(knitter)[index] != step) {
-        return (knitter, index)
+        return StepId { knitter, index }
       }
     }
   }
@@ -142,20 +128,16 @@ fn first_ruled_out(theory: Theory, pairs: [Pair<Routine>], clues: Clues) -> (Kni
   none
 }
 
-fn first_deducible(theory: Theory, pairs: [Pair<Routine>], clues: Clues) -> (Knitter, Size)? {
+fn first_deducible(theory: Theory, pairs: [Pair<Routine>], clues: Clues) -> StepId? {
   proved require are_those_that_fit(pairs, clues)
-  claim if result is some((knitter, index)) { is_deducible(knitter, index, theory, clues) }
-  claim every whose: Knitter {
-    every later: Size {
-      if is_deducible(whose, later, theory, clues) {
-        result is some(step) and is_no_later(step, (whose, later))
-      }
-    }
+  claim if result is some(step) { is_deducible(step, theory, clues) }
+  claim every later: StepId {
+    if is_deducible(later, theory, clues) { result is some(step) and is_no_later(step, later) }
   }
 
   for knitter in Knitter.all {
     for index, mark in theory.of(knitter) {
-      if mark is none and agree_on_step(pairs, knitter, index) { return (knitter, index) }
+      if mark is none and agree_on_step(pairs, knitter, index) { return StepId { knitter, index } }
     }
   }
 

@@ -9,8 +9,8 @@ fn spelled(order: [Knitter]) -> Text { order.map(turn => turn.initial).join("") 
 fn written(hint: Hint?) -> Text {
   match hint else return "none" {
     :missing_trial(order) => "missing {spelled(order)}"
-    :ruled_out(knitter, index) => "ruled out {knitter.initial}{index + 1}"
-    :deducible(knitter, index) => "deducible {knitter.initial}{index + 1}"
+    :ruled_out(step) => "ruled out {step.knitter.initial}{step.index + 1}"
+    :deducible(step) => "deducible {step.knitter.initial}{step.index + 1}"
     :telling_trial(order) => "telling {spelled(order)}"
     :nothing_more => "nothing more"
   }
@@ -78,7 +78,7 @@ test "each hint is the model's, until no trial can tell more" (
     hint = book.take_hint() else panic("the routines aren't found yet")
     expect written(hint) == game.hint([marks_in(book, :alba), marks_in(book, :basil)])
     if hint == :nothing_more { break }
-    if hint.named_step() is some((knitter, index)) {
+    if hint.named_step() is some(StepId { knitter, index }) {
       book.guess(knitter, index, truth.of(knitter)[index])
     }
 

@@ -31,6 +31,9 @@ pub table Step | title: Str | meaning: Str {
 
 pub Step is Json
 
+// Names one of a knitter's steps, counting from 0, without saying what kind it is.
+pub data StepId { knitter: Knitter, index: Size }
+
 // Two routines of this length interleave in 12,870 ways, which is few enough to try them all.
 pub const max_steps = 8
 

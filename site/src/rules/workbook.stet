@@ -2,7 +2,7 @@
 // and so does all that they're shown of the routines, which is why `setup` is private.
 import ./clues { Clues, Observation, fits }
 import ./hints { Hint, is_telling, next_hint }
-import ./knitters { Knitter, Pair, Step }
+import ./knitters { Knitter, Pair, Step, StepId }
 import ./progress { Progress, Standing, is_sound }
 import ./puzzles { Puzzle }
 import ./repairs { Verdict, always_knits, judge, never_sticks }
@@ -120,7 +120,7 @@ fn Workbook.hint(self) -> Hint? {
     }
 
   // Nobody is talked out of a right mark, or sent to run a trial that they can't or already have.
-  claim if result is some(:ruled_out(knitter, index)) {
+  claim if result is some(:ruled_out(StepId { knitter, index })) {
     @progress.theory.of(knitter).get(index) is some(some(mark))
       and @setup.routines.of(knitter).get(index) != mark
   }

@@ -1,5 +1,5 @@
 // The second half of a puzzle, in which the player adds waiting points.
-import ../rules/knitters { Knitter }
+import ../rules/knitters { StepId }
 import ../rules/orders { all_orders }
 import ../rules/repairs { Verdict }
 import ../rules/trials { Order }
@@ -12,7 +12,7 @@ pub live orders: List<Order> = if stage.open_setup is some(setup) { all_orders(s
 pub live allowed_orders = @orders.filter(order => obeys(order, stage.waits))
 
 // A waiting point takes two picks. This is the first: the step that is to wait.
-pub var picked: (Knitter, Size)? = none
+pub var picked: StepId? = none
 
 task forget_pick {
   restart on game.number, stage.current
@@ -20,15 +20,15 @@ task forget_pick {
   cancel_pick()
 }
 
-pub fn pick(knitter: Knitter, index: Size) {
-  if @picked is some((waiter, step)) and waiter != knitter {
-    wait = Wait { waiter, step, until: index }
+pub fn pick(step: StepId) {
+  if @picked is some(first) and first.knitter != step.knitter {
+    wait = Wait { waiter: first.knitter, step: first.index, until: step.index }
     game.change(it => it.add_wait(wait))
     cancel_pick()
-  } else if @picked == (knitter, index) {
+  } else if @picked == step {
     cancel_pick()
   } else {
-    @picked = (knitter, index)
+    @picked = step
   }
 }
 

@@ -52,8 +52,10 @@ view HintCard(hint: Hint) {
       <Timeline order={order} taken={order.size}/>
       <button on.click={run(order)}><Icon name={icons.play}/>"Run it"</button>
     }
-    if hint.named_step() is some((knitter, index)) {
-      <button on.click={Window.focus("guess-{knitter.name}-{index}")}>"Go to that step"</button>
+    if hint.named_step() is some(step) {
+      <button on.click={Window.focus("guess-{step.knitter.name}-{step.index}")}>
+        "Go to that step"
+      </button>
     }
   </div>
 }
@@ -61,8 +63,8 @@ view HintCard(hint: Hint) {
 fn wording(hint: Hint) -> Text {
   match hint {
     :missing_trial(order) => "Try a trial in which nobody interrupts: {describe(order)}."
-    :ruled_out(knitter, index) => "Your mark for {knitter.title}'s step {index + 1} is ruled out."
-    :deducible(knitter, index) => "{knitter.title}'s step {index + 1} can be worked out now."
+    :ruled_out(step) => "Your mark for {step.knitter.title}'s step {step.index + 1} is ruled out."
+    :deducible(step) => "{step.knitter.title}'s step {step.index + 1} can be worked out now."
     :telling_trial(order) => "This trial will narrow things down: {describe(order)}."
     :nothing_more => "No trial can tell you any more."
   }

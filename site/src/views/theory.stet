@@ -1,6 +1,6 @@
 // The form in which the player sets down what they think each step is.
 import icons { Icon }
-import ../rules/knitters { Knitter, Step }
+import ../rules/knitters { Knitter, Step, StepId }
 import ../state/deduction
 import ../state/game
 import ../state/coach
@@ -54,7 +54,7 @@ view Guesses(knitter: Knitter) {
 }
 
 view Guess(knitter: Knitter, index: Size, guess: Step?, is_known: Bool) {
-  live is_hinted = coach.showing is some(hint) and hint.named_step() == (knitter, index)
+  live is_hinted = coach.showing is some(hint) and hint.named_step() == StepId { knitter, index }
 
   <div
     class="guess"

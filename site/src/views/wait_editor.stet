@@ -1,6 +1,6 @@
 // The two routines side by side, with a thread between them for each waiting point.
 import icons { Icon }
-import ../rules/knitters { Knitter }
+import ../rules/knitters { Knitter, StepId }
 import ../rules/waits { Wait }
 import ../state/game
 import ../state/repair
@@ -19,15 +19,16 @@ pub view WaitEditor() {
 }
 
 view Steps(knitter: Knitter) {
-  live is_invited = repair.picked is some((waiter, _)) and waiter != knitter
+  live is_invited = repair.picked is some(first) and first.knitter != knitter
 
   <div class="steps by-{knitter.name}" class.invited={@is_invited}>
     <h4>{knitter.title}</h4>
     for index, step in stage.open_routine(knitter) key index {
+      id = StepId { knitter, index }
       <button
         aria-label={step_name(knitter, index)}
-        aria-pressed={repair.picked == (knitter, index)}
-        on.click={repair.pick(knitter, index)}
+        aria-pressed={repair.picked == id}
+        on.click={repair.pick(id)}
       >
         <b>"{index + 1}"</b>
         <StepIcon step={step}/>
@@ -61,7 +62,7 @@ view Thread(wait: Wait) {
 
 pub view Instruction() {
   <p class="instruction" role="status">
-    if repair.picked is some((waiter, index)) {
+    if repair.picked is some(StepId { knitter: waiter, index }) {
       <b>
         "Before {step_name(waiter, index)}, which of {waiter.other().title}'s must be finished?"
       </b>
