@@ -1,14 +1,17 @@
 // A puzzle together with the progress on it. Every change that the player makes goes through here,
-// and so does all that they're shown of the routines, which is why `setup` is private.
+// and so does all that they're shown of the routines, which is why `setup` is private. A new method
+// that reads it has to be added to the proofs of secrecy, in workbook_proofs.stet.
 import ./clues { Clues, Observation, fits }
 import ./hints { Hint, is_telling, next_hint }
-import ./knitters { Knitter, Pair, Step, StepId }
+import ./knitters { Knitter, Pair, Routine, Step, StepId }
 import ./progress { Progress, Standing, is_sound }
 import ./puzzles { Puzzle }
 import ./repairs { Verdict, always_knits, judge, never_sticks }
 import ./theories { supposed_setup, telling_order }
 import ./trials { Order, Outcome, Setup }
 import ./waits { Wait, after_finishing, can_move, obeys, with_wait }
+
+part workbook_proofs
 
 pub type Workbook { setup: Setup, wanted: Outcome, pub readonly progress: Progress }
   claim is_sound(@progress, @setup)
@@ -61,6 +64,8 @@ pub fn Workbook.can_move(self, knitter: Knitter, order: [Knitter], waits: [Wait]
 }
 
 pub fn Workbook.after_finishing(self, knitter: Knitter, order: [Knitter], waits: [Wait]) -> Order {
+  // No other proof uses this. But the page finishes a knitter by this method, so without it, what
+  // waits.stet proves about finishing wouldn't be known of what the page calls.
   claim result == after_finishing(knitter, order, @setup, waits)
 
   after_finishing(knitter, order, @setup, waits)
@@ -140,84 +145,6 @@ pub fn Workbook.take_hint(edit self) -> Hint? {
   hint = try @hint()
   @progress.hints += 1
   hint
-}
-
-// Change the secret routines for any others of the same lengths, and the player can tell only by
-// the outcome of a finished trial. A new method that reads `setup` belongs in this list, or the
-// next.
-pub proof fn keeps_routines_secret(
-  one: Workbook,
-  other: Workbook,
-  order: Order,
-  knitter: Knitter,
-  index: Size,
-  waits: [Wait],
-) {
-  require one.progress == other.progress and one.progress.standing == :unsolved
-  require one.setup.start == other.setup.start
-
-  claim one.known_setup() == other.known_setup()
-    and one.supposed() == other.supposed()
-    and one.length(knitter) == other.length(knitter)
-    and one.can_move(knitter, order, waits) == other.can_move(knitter, order, waits)
-    and one.can_peek(knitter) == other.can_peek(knitter)
-    and one.is_known(knitter, index) == other.is_known(knitter, index)
-
-  claim one.after_finishing(knitter, order, waits) == other.after_finishing(knitter, order, waits)
-  claim if not one.setup.is_complete(order) { one.outcome(order) == other.outcome(order) }
-
-  // Both finishes stop at the first turn that can't be taken, so neither is longer.
-  if one.after_finishing(knitter, order, waits) returns first
-      and other.after_finishing(knitter, order, waits) returns second {
-    shorter = min(first.size, second.size)
-    prove first[..shorter] == second[..shorter]
-    prove one.can_move(knitter, first[..shorter], waits) == (shorter < first.size)
-    prove other.can_move(knitter, second[..shorter], waits) == (shorter < second.size)
-    prove one.length(knitter) == other.length(knitter)
-    prove first.size == second.size
-  }
-}
-
-// Two scarves that have shown the player the same things get the same help, whatever their
-// routines.
-pub proof fn help_keeps_routines_secret(one: Workbook, other: Workbook) {
-  require not one.is_deduced() and not other.is_deduced()
-  require one.setup.start == other.setup.start
-  require one.progress.theory == other.progress.theory
-  require one.progress.revealed == other.progress.revealed
-  require one.progress.trials == other.progress.trials
-  require every order in one.progress.trials { one.outcome(order) == other.outcome(order) }
-
-  claim one.clues() == other.clues()
-  claim one.hint() == other.hint()
-  claim one.supposed() == other.supposed()
-}
-
-// Running a trial that's suggested to tell pairs apart leaves fewer of them.
-pub proof fn telling_trial_lowers_total(before: Workbook, after: Workbook, order: Order) {
-  require before.hint() == :telling_trial(order)
-  require after.setup == before.setup and after.progress.revealed == before.progress.revealed
-  require after.progress.trials == before.progress.trials + [order]
-
-  claim if before.clues() returns earlier
-      and after.clues() returns later
-      and earlier.fitting_pairs() returns some(were)
-      and later.fitting_pairs() returns some(left) {
-    left.size < were.size
-  }
-
-  if before.clues() returns earlier
-      and after.clues() returns later
-      and earlier.fitting_pairs() returns some(were)
-      and later.fitting_pairs() returns some(left) {
-    prove is_telling(order, earlier)
-    prove later.trials[..earlier.trials.size] == earlier.trials
-    prove later.trials[earlier.trials.size].order == order
-    prove later.revealed == earlier.revealed and later.lengths == earlier.lengths
-    prove every pair in left { were.has(pair) }
-    prove any pair in were { not left.has(pair) }
-    pigeonhole(left, pair => pair, were)
-  }
 }
 
 // Writes a trial in the notebook, if it's finished and new.
