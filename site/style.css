@@ -1,4 +1,5 @@
 @import "stet/look";
+@import "./large_text.css";
 
 @palette { color: #9a5b22; gray: warm; buttons: ink }
 
@@ -38,8 +39,25 @@ h1, h2, h3 { font-family: var(--font-heading) }
 .good { color: var(--good) }
 .bad { color: var(--bad) }
 
+/* The beads under the room, for a trial or a watched theory. */
+.progress { display: flex; justify-content: center }
+
 /* In its usual corner, a toast would cover the trial that it points to. */
 .toasts { --toasts-inset: 4rem 1rem auto auto }
+
+/* A contrast theme takes away the colors that show a mark, the open scarf and the current trial, so
+   those get the theme's own fill. Their focus ring then has to be given a theme's color too. */
+@media (forced-colors: active) {
+  .guess label.chosen,
+  .masthead nav a:is([aria-current], .current),
+  .entry[aria-current="true"] .icon {
+    forced-color-adjust: none;
+    background: Highlight;
+    color: HighlightText;
+  }
+
+  :is(.masthead nav a, .entry .icon):focus-visible { outline-color: CanvasText }
+}
 
 @media (prefers-reduced-motion: reduce) {
   * { animation: none !important; transition: none !important }

@@ -1,4 +1,3 @@
-.progress { display: flex; justify-content: center }
 .movers { display: grid; grid-template-columns: 1fr 1fr; gap: 0.75rem }
 .choices { display: grid; gap: 0.6rem 0.3rem }
 
@@ -54,18 +53,7 @@
   .mover[aria-disabled="true"] { border-color: GrayText; color: GrayText; opacity: 0.6 }
 }
 
-/* With large text on a phone, each knitter needs a row. */
-@media (width < 20rem) {
-  .movers { grid-template-columns: 1fr }
-}
-
-/* Finish then goes next to Move. So it does beside the desk, where the trial has to fit the window's
-   height, and has no room for another row. */
-@media (width < 20rem), (min-width: 62rem) {
-  .choices { grid-template-columns: 1fr min-content }
-  .finisher { height: auto; padding: 0 0.5rem; line-height: 1.25; white-space: normal }
-}
-
+/* Beside the desk, Finish is next to Move (see large_text.css), which leaves Move less room. */
 @media (min-width: 62rem) {
   .mover { padding-right: 1.5rem }
   .mover kbd { right: 0.4rem }

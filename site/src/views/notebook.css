@@ -17,12 +17,3 @@ ol { margin: 0 -0.5rem -0.5rem; padding: 0; list-style: none }
 .observed { margin-left: auto }
 .entry :global(.scarf > svg) { width: auto; height: 2.2rem }
 .predicted { display: flex; flex: 1 1 24rem; align-items: center; justify-content: end; gap: 0.6rem }
-
-@media (width < 20rem) {
-  .predicted { flex-wrap: wrap }
-}
-
-@media (forced-colors: active) {
-  .entry[aria-current="true"] .icon { forced-color-adjust: none; background: Highlight; color: HighlightText }
-  .entry .icon:focus-visible { outline-color: CanvasText }
-}

@@ -17,11 +17,6 @@ a {
 a:hover { border-color: currentColor }
 a[aria-current], a.current { background: var(--foreground); color: var(--paper) }
 
-@media (forced-colors: active) {
-  a[aria-current], a.current { forced-color-adjust: none; background: Highlight; color: HighlightText }
-  a:focus-visible { outline-color: CanvasText }
-}
-
 a[data-standing="reliable"]::after { content: "✓"; background: #9cc47f }
 a[data-standing="perfect"]::after { content: "★"; background: #f2c14e }
 

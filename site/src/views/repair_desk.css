@@ -3,7 +3,3 @@
 footer { display: flex; align-items: center; justify-content: space-between; gap: 0.75rem }
 footer button { flex: none }
 #verdict { scroll-margin: 2rem }
-
-@media (width < 20rem) {
-  footer { flex-wrap: wrap }
-}

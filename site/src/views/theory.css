@@ -36,15 +36,8 @@ label.chosen { background: var(--knitter); color: var(--on-knitter) }
 /* The radio button is invisible, and covers its label. */
 input { position: absolute; inset: 0; width: 100%; height: 100%; margin: 0; opacity: 0 }
 
-/* With large text on a phone, a step's word goes under its icon. */
-@media (width < 20rem) {
-  label { flex-direction: column; gap: 0; padding-block: 0.25rem }
-  footer { flex-wrap: wrap }
-}
-
-/* A mark is a fill, the focus is a ring inside one step, and a hint goes round the whole row. */
+/* A mark is filled in by style.css, the focus is a ring inside one step, and a hint goes round the whole row. */
 @media (forced-colors: active) {
-  label.chosen { forced-color-adjust: none; background: Highlight; color: HighlightText }
   label:has(:focus-visible) { outline-color: currentColor; outline-offset: -3px }
   .guess.hinted { outline-style: dashed }
 }

@@ -36,11 +36,6 @@ h4 { color: var(--knitter); font-size: 1rem }
 .steps button[aria-pressed="true"] { background: var(--knitter); color: var(--on-knitter) }
 .steps.invited button { border-color: var(--knitter) }
 
-@media (width < 20rem) {
-  .steps button { gap: 3px; padding: 0 3px }
-  .steps button :global(svg) { width: var(--unit); height: var(--unit) }
-}
-
 /* A contrast theme draws even a transparent border. */
 @media (forced-colors: active) {
   .steps button { border-style: solid }
