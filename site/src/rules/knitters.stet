@@ -22,6 +22,8 @@ pub fn Pair.of(self, knitter: Knitter) -> edit T {
   if knitter == :alba { @alba } else { @basil }
 }
 
+// Players know `look` as Read. It keeps the name that the first version gave it, because saved
+// games hold each step by its name in the first column, and wouldn't open under another.
 pub table Step | title: Str | meaning: Str {
   look         | "Read"     | "reads the counter and remembers its number"
   add          | "Add 1"    | "remembers the next number up instead"

@@ -64,7 +64,7 @@ pub fn run(chosen: Action) {
 pub action start_over() {
   skip if running
 
-  // Back can change the puzzle while the question is open, so this holds on to the one it names.
+  // What's forgotten is the scarf that the question names. The browser's Back counts as a no.
   number = game.number
   is_sure = await dialog.confirm(
     "Unravel scarf {number}?",
