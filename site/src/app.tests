@@ -1,9 +1,26 @@
 import test_tabs { css, open_tab }
 import ./views/player {
-  add_waits, open_repair, order_in, play, save_text, saved_text, scarf_in, shown,
+  add_waits, mark, open_repair, order_in, play, save_text, saved_text, scarf_in, shown,
 }
 
 with test_tabs
+
+test "the README's example runs as shown" {
+  tab = open_tab("/")
+  expect shown(tab, ".brief p").ends_with("The counter starts at 3.")
+  expect scarf_in(tab, ".pattern") == "A4 B5 5"
+  play(tab, "AAA")
+  for label in ["Finish Basil", "Finish Alba"] { tab.click(label) }
+  expect shown(tab, ".report") == "Row 4 is repeated. Row 5 is missing. The counter says 4, not 5."
+  mark(tab, "RAKW", "RAKW")
+  tab.click("Check my theory")
+  expect tab.has_text(css(".toast"), "That's it!")
+  for label in ["Basil's step 1 (Read)", "Alba's step 4 (Write)", "Check every order"] {
+    tab.click(label)
+  }
+
+  expect shown(tab, ".verdict h4") == "A perfect repair!" and tab.count(css(".rosette")) == 1
+}
 
 test "a trial can be played from the keyboard, and extra presses do nothing" {
   tab = open_tab("/")
