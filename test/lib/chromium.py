@@ -25,6 +25,7 @@ class QuietFiles(http.server.SimpleHTTPRequestHandler):
 class Tab:
     def __init__(self, chromium, address):
         self.chromium, self.address, self.last_id, self.session = chromium, address, 0, None
+        self.unread = b""
         target = self.send("Target.createTarget", url="about:blank")["targetId"]
         self.session = self.send("Target.attachToTarget", targetId=target, flatten=True)["sessionId"]
         self.resize(1280, 800)
@@ -35,18 +36,21 @@ class Tab:
         call = {"id": self.last_id, "method": method, "params": params}
         if self.session:
             call["sessionId"] = self.session
-        self.chromium.stdin.write(json.dumps(call) + "\0")
+        self.chromium.stdin.write(json.dumps(call).encode() + b"\0")
         self.chromium.stdin.flush()
         while True:
-            reply = json.loads("".join(iter(self.read_character, "\0")))
+            reply = json.loads(self.read_message())
             if reply.get("id") == self.last_id:
                 assert "error" not in reply, reply
                 return reply["result"]
 
-    def read_character(self):
-        character = self.chromium.stdout.read(1)
-        assert character, "Chromium has stopped"
-        return character
+    def read_message(self):
+        while b"\0" not in self.unread:
+            more = self.chromium.stdout.read1()
+            assert more, "Chromium has stopped"
+            self.unread += more
+        message, _, self.unread = self.unread.partition(b"\0")
+        return message
 
     def run(self, function, *arguments):
         """Calls a JavaScript function in the page, and waits for its answer."""
@@ -114,26 +118,30 @@ class Tab:
 
     def picture(self, selector, margin=0):
         """An element as it's drawn, in rows of pixels whose brightness is from 0 to 255."""
-        clip = self.run(
+        box = self.run(
             """(selector, margin) => {
               const element = document.querySelector(selector)
+              document.documentElement.style.scrollPadding = `${margin + 1}px`
               element.scrollIntoView({ block: "nearest" })
               const { x, y, width, height } = element.getBoundingClientRect()
-              return { x: x + scrollX - margin, y: y + scrollY - margin,
-                width: width + 2 * margin, height: height + 2 * margin, scale: 1 }
+              return [x - margin, y - margin, width + 2 * margin, height + 2 * margin].map(Math.round)
             }""",
             selector, margin,
         )
+
+        # This crops a picture of the whole screen. When a busy Chromium is asked for just a part, it
+        # now and then gives one in which the sticky column is blank.
         rows = self.run(
-            """async png => {
-              const image = await createImageBitmap(new Blob([Uint8Array.from(atob(png), c => c.charCodeAt())]))
+            """async (png, box) => {
+              const screen = new Blob([Uint8Array.from(atob(png), c => c.charCodeAt())])
+              const image = await createImageBitmap(screen, ...box)
               const canvas = new OffscreenCanvas(image.width, image.height).getContext("2d")
               canvas.filter = "grayscale(1)"
               canvas.drawImage(image, 0, 0)
               const row = y => canvas.getImageData(0, y, image.width, 1).data.filter((_, i) => i % 4 == 0)
               return Array.from({ length: image.height }, (_, y) => btoa(String.fromCharCode(...row(y))))
             }""",
-            self.send("Page.captureScreenshot", clip=clip)["data"],
+            self.send("Page.captureScreenshot", optimizeForSpeed=True)["data"], box,
         )
         return [base64.b64decode(row) for row in rows]
 
@@ -156,7 +164,7 @@ def open_tab():
         # Chromium reads its calls from file 3, and writes its replies to file 4.
         chromium = subprocess.Popen(
             ["sh", "-c", 'exec "$@" 3<&0 4>&1 </dev/null >/dev/null 2>&1', "sh", program, *flags],
-            stdin=subprocess.PIPE, stdout=subprocess.PIPE, encoding="utf-8",
+            stdin=subprocess.PIPE, stdout=subprocess.PIPE,
         )
         try:
             yield Tab(chromium, f"http://127.0.0.1:{server.server_port}")
